@@ -1,0 +1,15 @@
+# Notes
+
+## Open questions about the spec
+- **May a shuffle do more than swap two edges?** The spec says "swapping edge ends". Swaps of two edges can't turn a directed triangle round, and can't always get past frozen edges, so some graphs would never come up and a comparison would be biased. So a shuffle also exchanges ends among three or more edges in those two cases.
+- **Is "kept connected" about building or shuffling?** It's taken to mean both.
+- **Is an edge from a to b repeated by one from b to a?** In a directed graph it isn't, so both may be there.
+
+## Rules that must always hold
+1. Every node has exactly the degree that I asked for, however much the graph is shuffled.
+2. No graph has a self-loop or a repeated edge.
+3. A list is refused only if no graph fits it, and the refusal names a rule that the list really breaks.
+4. A rejected swap leaves my graph as it was.
+5. An edge that I froze stays where it is.
+6. A graph that I asked to keep connected stays connected.
+7. A long shuffle favors no graph over another, and depends only on my random numbers.
