@@ -2,3 +2,16 @@
 // and rewires graphs without changing those numbers.
 
 pub module
+
+import ./feasibility
+import ./request
+
+pub type Degrees = request.Degrees
+
+pub type Violation = feasibility.Violation
+pub type OutOfRange = feasibility.OutOfRange
+pub type DegreeKind = feasibility.DegreeKind
+pub type Shortfall = feasibility.Shortfall
+
+// Returns the rule that these degrees break, or none if some graph has them.
+pub fn check(degrees: Degrees) -> Violation? { feasibility.check(degrees) }

@@ -1,0 +1,147 @@
+// Decides whether any graph has the requested degrees, and if none does, says why.
+
+import ./request { Degrees }
+
+// Which of a request's lists a degree is in.
+pub table DegreeKind | noun: Str {
+  undirected         | "degree"
+  outgoing           | "out-degree"
+  incoming           | "in-degree"
+  left               | "left degree"
+  right              | "right degree"
+}
+
+// A degree that isn't from 0 to `partners`, the number of nodes that its node could be linked to.
+pub data OutOfRange { kind: DegreeKind, node: Int, degree: Int, partners: Int }
+
+// Some nodes whose degrees add up to `needed`, though no graph could give them more than
+// `available` without a self-loop, a repeated edge or another node going over its degree.
+pub data Shortfall { nodes: List<Int>, needed: Int, available: Int }
+
+// The rule that an impossible request breaks. In the inequalities, k is the number of nodes in the
+// Shortfall.
+pub type Violation =
+  | out_of_range(OutOfRange)
+  | odd_sum(sum: Int)
+  | unequal_sizes(outgoing: Int, incoming: Int)
+  | unequal_sums(first: Int, second: Int)
+  // Their degrees exceed k(k - 1), plus min(degree, k) for each other node.
+  | erdos_gallai(Shortfall)
+  // Their out-degrees exceed min(in-degree, k - 1) for each of them, plus min(in-degree, k) for
+  // each other node.
+  | fulkerson(Shortfall)
+  // They're left nodes, whose degrees exceed min(degree, k) for each right node.
+  | gale_ryser(Shortfall)
+
+Violation is Shown {
+  fn text(self) -> Text {
+    match self {
+      :out_of_range(bad) => {
+        "node {bad.node} has {bad.kind.noun} {bad.degree}, which must be from 0 to {bad.partners}"
+      }
+      :odd_sum(sum) => "the degrees add up to {sum}, which is odd, but every edge has two ends"
+      :unequal_sizes(outgoing, incoming) => {
+        "the lists have sizes {outgoing} and {incoming}, but every node needs a degree in each"
+      }
+      :unequal_sums(first, second) => {
+        "the lists add up to {first} and {second}, but every edge adds one to each"
+      }
+      :erdos_gallai(shortfall) => shortfall.explain("Erdős–Gallai", :undirected)
+      :fulkerson(shortfall) => shortfall.explain("Fulkerson–Chen–Anstee", :outgoing)
+      :gale_ryser(shortfall) => shortfall.explain("Gale–Ryser", :left)
+    }
+  }
+}
+
+const max_nodes_in_message = 10
+
+fn Shortfall.explain(self, inequality: Str, kind: DegreeKind) -> Text {
+  var names = @nodes.first_items(max_nodes_in_message).map(node => "{node}").join(", ")
+  if @nodes.size > max_nodes_in_message {
+    names.add(" and {@nodes.size - max_nodes_in_message} more")
+  }
+
+  subject = if @nodes.size == 1 { "node {names} needs" } else { "nodes {names} need" }
+  "the {inequality} inequality fails at k = {@nodes.size}: "
+    + "{subject} a total {kind.noun} of {@needed}, but can have at most {@available}"
+}
+
+// Returns none exactly when some graph has these degrees.
+pub fn check(degrees: Degrees) -> Violation? {
+  match degrees {
+    :undirected(list) => check_undirected(list)
+    :directed(outgoing, incoming) => check_directed(outgoing, incoming)
+    :two_sided(left, right) => check_two_sided(left, right)
+  }
+}
+
+fn check_undirected(degrees: [Int]) -> Violation? {
+  if out_of_range(:undirected, degrees, degrees.size - 1) is some(violation) { return violation }
+  sum = degrees.sum()
+  if sum % 2 != 0 { return :odd_sum(sum) }
+
+  // Each edge counts as one in each direction. That gives Erdős and Gallai's own bound as long as
+  // the chosen nodes' degrees are at least k - 1, which they are at the first k that fails.
+  :erdos_gallai(try first_shortfall(degrees, degrees, are_same_nodes: true))
+}
+
+fn check_directed(outgoing: [Int], incoming: [Int]) -> Violation? {
+  if outgoing.size != incoming.size { return :unequal_sizes(outgoing.size, incoming.size) }
+
+  out_of_range(:outgoing, outgoing, incoming.size - 1)
+    else out_of_range(:incoming, incoming, outgoing.size - 1)
+    else unequal_sums(outgoing, incoming)
+    else :fulkerson(try first_shortfall(outgoing, incoming, are_same_nodes: true))
+}
+
+fn check_two_sided(left: [Int], right: [Int]) -> Violation? {
+  out_of_range(:left, left, right.size)
+    else out_of_range(:right, right, left.size)
+    else unequal_sums(left, right)
+    else :gale_ryser(try first_shortfall(left, right, are_same_nodes: false))
+}
+
+// This comes before any sum, which a degree that's out of range could overflow.
+fn out_of_range(kind: DegreeKind, degrees: [Int], partners: Int) -> Violation? {
+  node = try degrees.find_where(degree => degree < 0 or degree > partners)
+  :out_of_range(OutOfRange { kind, node, degree: degrees[node], partners })
+}
+
+fn unequal_sums(first: [Int], second: [Int]) -> Violation? {
+  if first.sum() == second.sum() { none } else { :unequal_sums(first.sum(), second.sum()) }
+}
+
+// Finds the least k for which the k largest senders have more edges to send than the receivers can
+// take from them. A receiver takes at most one from each sender, and none from itself.
+fn first_shortfall(sends: [Int], receives: [Int], are_same_nodes: Bool) -> Shortfall? {
+  var senders = List.filled_by(sends.size, node => node)
+
+  // Of two equal senders, the one that receives more is harder to satisfy, so it has to come first.
+  if are_same_nodes { senders.sort_by_int(node => -receives[node]) }
+  senders.sort_by_int(node => -sends[node])
+
+  // `capacity` is the sum of min(degree, k) over the receivers, of which `large` have a degree of
+  // at least k. Of those, `large_chosen` are among the k senders, and so take one edge fewer.
+  var capacity = 0, large = receives.size, large_chosen = 0, needed = 0
+  var by_degree = List.filled(sends.size + 1, 0), chosen_by_degree = List.filled(sends.size + 1, 0)
+  for degree in receives { by_degree[degree] += 1 }
+
+  for k in 1..=senders.size {
+    sender = senders[k - 1]
+    needed += sends[sender]
+    large -= by_degree[k - 1]
+    large_chosen -= chosen_by_degree[k - 1]
+    capacity += large
+    if are_same_nodes and receives[sender] >= k {
+      large_chosen += 1
+      chosen_by_degree[receives[sender]] += 1
+    }
+
+    available = capacity - large_chosen
+    if needed > available {
+      return Shortfall { nodes: senders[..k].sorted(), needed, available }
+    }
+  }
+
+  none
+}

@@ -1,0 +1,75 @@
+// A slow and obvious account of small graphs, which uses none of the package's code.
+
+import degrees { Degrees }
+
+pub type Pair = (Int, Int)
+
+pub type Shape = undirected(Size) | directed(Size) | two_sided(Size, Size)
+
+// Every edge that such a graph could have, in order.
+pub fn possible_edges(shape: Shape) -> List<Pair> {
+  match shape {
+    :undirected(nodes) => pairs(nodes, nodes).filter(((a, b)) => a < b)
+    :directed(nodes) => pairs(nodes, nodes).filter(((a, b)) => a != b)
+    :two_sided(left, right) => pairs(left, right)
+  }
+}
+
+fn pairs(firsts: Size, seconds: Size) -> List<Pair> {
+  List.filled_by(firsts * seconds, n => (n / seconds, n % seconds))
+}
+
+// The edges of every graph of this shape.
+pub fn all_graphs(shape: Shape) -> List<List<Pair>> {
+  var graphs: List<List<Pair>> = [[]]
+  for edge in possible_edges(shape) { graphs.append(graphs.map(edges => edges + [edge])) }
+  graphs
+}
+
+pub fn degrees_of(shape: Shape, edges: [Pair]) -> Degrees {
+  firsts = edges.map(edge => edge.0)
+  seconds = edges.map(edge => edge.1)
+  match shape {
+    :undirected(nodes) => :undirected(tally(nodes, firsts + seconds))
+    :directed(nodes) => :directed(tally(nodes, firsts), tally(nodes, seconds))
+    :two_sided(left, right) => :two_sided(tally(left, firsts), tally(right, seconds))
+  }
+}
+
+fn tally(nodes: Size, ends: [Int]) -> List<Int> {
+  var counts = List.filled(nodes, 0)
+  for node in ends { counts[node] += 1 }
+  counts
+}
+
+// Every request of this shape in which no node asks for more partners than there are.
+pub fn all_requests(shape: Shape) -> List<Degrees> {
+  match shape {
+    :undirected(nodes) => all_lists(nodes, nodes - 1).map(list => Degrees.undirected(list))
+    :directed(nodes) => {
+      lists = all_lists(nodes, nodes - 1)
+      lists.flat_map(first => lists.map(second => Degrees.directed(first, second)))
+    }
+    :two_sided(left, right) => {
+      seconds = all_lists(right, left)
+      all_lists(left, right)
+        .flat_map(first => seconds.map(second => Degrees.two_sided(first, second)))
+    }
+  }
+}
+
+fn all_lists(size: Size, largest: Int) -> List<List<Int>> {
+  var lists: List<List<Int>> = [[]]
+  for _ in 0..size {
+    lists = lists.flat_map(list => List.filled_by(largest + 1, n => list + [n]))
+  }
+
+  lists
+}
+
+// The shapes that are small enough to try every graph and every request.
+pub fn small_shapes() -> List<Shape> {
+  List.filled_by(7, nodes => Shape.undirected(nodes))
+    + List.filled_by(5, nodes => Shape.directed(nodes))
+    + pairs(4, 5).map(((left, right)) => Shape.two_sided(left, right))
+}
