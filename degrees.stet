@@ -4,9 +4,15 @@
 pub module
 
 import ./feasibility
+import ./graph
 import ./request
 
 pub type Degrees = request.Degrees
+
+pub type Graph = graph.Graph
+pub type Edge = graph.Edge
+pub type Shape = graph.Shape
+pub type BadEdge = graph.BadEdge
 
 pub type Violation = feasibility.Violation
 pub type OutOfRange = feasibility.OutOfRange

@@ -1,13 +1,10 @@
-// A slow and obvious account of small graphs, which uses none of the package's code.
+// A slow and obvious account of small graphs, which uses none of the package's code, apart from its
+// types.
 
-import degrees { Degrees }
-
-pub type Pair = (Int, Int)
-
-pub type Shape = undirected(Size) | directed(Size) | two_sided(Size, Size)
+import degrees { Degrees, Edge, Shape }
 
 // Every edge that such a graph could have, in order.
-pub fn possible_edges(shape: Shape) -> List<Pair> {
+pub fn possible_edges(shape: Shape) -> List<Edge> {
   match shape {
     :undirected(nodes) => pairs(nodes, nodes).filter(((a, b)) => a < b)
     :directed(nodes) => pairs(nodes, nodes).filter(((a, b)) => a != b)
@@ -15,18 +12,18 @@ pub fn possible_edges(shape: Shape) -> List<Pair> {
   }
 }
 
-fn pairs(firsts: Size, seconds: Size) -> List<Pair> {
+fn pairs(firsts: Size, seconds: Size) -> List<Edge> {
   List.filled_by(firsts * seconds, n => (n / seconds, n % seconds))
 }
 
 // The edges of every graph of this shape.
-pub fn all_graphs(shape: Shape) -> List<List<Pair>> {
-  var graphs: List<List<Pair>> = [[]]
+pub fn all_graphs(shape: Shape) -> List<List<Edge>> {
+  var graphs: List<List<Edge>> = [[]]
   for edge in possible_edges(shape) { graphs.append(graphs.map(edges => edges + [edge])) }
   graphs
 }
 
-pub fn degrees_of(shape: Shape, edges: [Pair]) -> Degrees {
+pub fn degrees_of(shape: Shape, edges: [Edge]) -> Degrees {
   firsts = edges.map(edge => edge.0)
   seconds = edges.map(edge => edge.1)
   match shape {

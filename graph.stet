@@ -1,0 +1,134 @@
+// A graph without self-loops or repeated edges, whose degrees never change.
+
+import ./request { Degrees }
+
+// The two nodes that an edge joins: (from, to) in a directed graph, and (left, right) in a
+// two-sided one. An undirected edge may be given either way round, and is returned with the lower
+// number first.
+pub type Edge = (Int, Int)
+
+// A kind of graph, and how many nodes it has.
+pub type Shape =
+  | undirected(nodes: Size)
+  | directed(nodes: Size)
+  | two_sided(left: Size, right: Size)
+
+pub type BadEdge = unknown_node(Edge) | self_loop(Edge) | repeated(Edge)
+
+BadEdge is Shown {
+  fn text(self) -> Text {
+    match self {
+      :unknown_node(edge) => "edge {edge} names a node that the graph doesn't have"
+      :self_loop(edge) => "edge {edge} links a node to itself"
+      :repeated(edge) => "edge {edge} is given twice"
+    }
+  }
+}
+
+pub type Graph { pub readonly shape: Shape, pub readonly degrees: Degrees, movable: Set<Edge> }
+  claim every edge in @movable { is_allowed(@shape, edge) }
+  claim describes(@shape, @degrees)
+  claim has_degrees(@movable.keys(), @degrees)
+
+pub fn Graph.from_edges(shape: Shape, edges: [Edge]) -> Graph fails BadEdge {
+  var movable = Set<Edge>()
+  movable.reserve(edges.size)
+  for edge in edges {
+    if not shape.has_nodes(edge) { fail :unknown_node(edge) }
+    if shape.is_loop(edge) { fail :self_loop(edge) }
+    if not movable.add(shape.stored_form(edge)) { fail :repeated(edge) }
+  }
+
+  Graph { shape, degrees: count_degrees(shape, movable.keys()), movable }
+}
+
+// Returns the edges in ascending order, so that equal graphs give equal lists.
+pub fn Graph.edges(self) -> List<Edge> {
+  claim has_degrees(result, @degrees)
+  claim every edge in result { is_allowed(@shape, edge) }
+  claim every i in 1..result.size { result[i - 1] < result[i] }
+
+  var edges = @movable.keys()
+  edges.sort()
+  edges
+}
+
+pub fn Graph.edge_count(self) -> Int { @movable.size }
+
+pub fn Graph.has(self, edge: Edge) -> Bool { @movable.has(@shape.stored_form(edge)) }
+
+fn Shape.has_nodes(self, edge: Edge) -> Bool {
+  match self {
+    :undirected(nodes) | :directed(nodes) => 0 <= edge.0 < nodes and 0 <= edge.1 < nodes
+    :two_sided(left, right) => 0 <= edge.0 < left and 0 <= edge.1 < right
+  }
+}
+
+fn Shape.is_loop(self, edge: Edge) -> Bool { edge.0 == edge.1 and self is not :two_sided(_, _) }
+
+fn Shape.stored_form(self, edge: Edge) -> Edge {
+  if self is :undirected(_) and edge.0 > edge.1 { (edge.1, edge.0) } else { edge }
+}
+
+fn count_degrees(shape: Shape, edges: [Edge]) -> Degrees {
+  proved require every edge in edges { is_allowed(shape, edge) }
+  claim describes(shape, result) and has_degrees(edges, result)
+
+  (first_count, second_count) = match shape {
+    :undirected(nodes) | :directed(nodes) => (nodes, nodes)
+    :two_sided(left, right) => (left, right)
+  }
+
+  var firsts = List.filled(first_count, 0), seconds = List.filled(second_count, 0)
+  for done, edge in edges {
+    invariant firsts.size == first_count and seconds.size == second_count
+    invariant every node, degree in firsts { degree == starting_at(edges[..done], node) }
+    invariant every node, degree in seconds { degree == ending_at(edges[..done], node) }
+
+    firsts[edge.0] += 1
+    seconds[edge.1] += 1
+  }
+
+  match shape {
+    :undirected(nodes) => :undirected(List.filled_by(nodes, node => firsts[node] + seconds[node]))
+    :directed(_) => :directed(firsts, seconds)
+    :two_sided(_, _) => :two_sided(firsts, seconds)
+  }
+}
+
+// The claims above are written in these terms.
+
+// The edge joins two different nodes of the graph. An undirected one has the lower number first, so
+// that it can't be repeated the other way round.
+pub spec fn is_allowed(shape: Shape, edge: Edge) -> Bool {
+  match shape {
+    :undirected(nodes) => 0 <= edge.0 < edge.1 < nodes
+    :directed(nodes) => 0 <= edge.0 < nodes and 0 <= edge.1 < nodes and edge.0 != edge.1
+    :two_sided(left, right) => 0 <= edge.0 < left and 0 <= edge.1 < right
+  }
+}
+
+// The lists are for this kind of graph, and have a degree for each node.
+pub spec fn describes(shape: Shape, degrees: Degrees) -> Bool {
+  match degrees {
+    :undirected(list) => shape is :undirected(nodes) and list.size == nodes
+    :directed(a, b) => shape is :directed(nodes) and a.size == nodes and b.size == nodes
+    :two_sided(a, b) => shape is :two_sided(left, right) and a.size == left and b.size == right
+  }
+}
+
+pub spec fn has_degrees(edges: [Edge], degrees: Degrees) -> Bool {
+  match degrees {
+    :undirected(list) => every node, degree in list {
+      degree == starting_at(edges, node) + ending_at(edges, node)
+    }
+    :directed(firsts, seconds) | :two_sided(firsts, seconds) => {
+      (every node, degree in firsts { degree == starting_at(edges, node) })
+        and every node, degree in seconds { degree == ending_at(edges, node) }
+    }
+  }
+}
+
+pub spec fn starting_at(edges: [Edge], node: Int) -> Int { edges.count(edge => edge.0 == node) }
+
+pub spec fn ending_at(edges: [Edge], node: Int) -> Int { edges.count(edge => edge.1 == node) }

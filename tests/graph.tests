@@ -1,0 +1,47 @@
+import degrees { Edge, Graph, Shape }
+import ./model
+
+test "an undirected edge is the same either way round" {
+  graph = Graph.from_edges(:undirected(4), [(2, 1), (0, 1)])
+  expect graph.edges() == [(0, 1), (1, 2)] and graph.edge_count() == 2
+  expect graph.degrees == :undirected([1, 2, 1, 0])
+  expect graph.has((1, 2))
+    and graph.has((2, 1))
+    and not graph.has((0, 2))
+    and not graph.has((9, -1))
+}
+
+test "a directed edge isn't repeated by its opposite" {
+  graph = Graph.from_edges(:directed(3), [(1, 0), (0, 1), (2, 0)])
+  expect graph.degrees == :directed([1, 1, 1], [2, 1, 0])
+  expect graph.has((2, 0)) and not graph.has((0, 2))
+}
+
+test "each side numbers its own nodes" {
+  graph = Graph.from_edges(:two_sided(1, 3), [(0, 0), (0, 2)])
+  expect graph.degrees == :two_sided([2], [1, 0, 1])
+}
+
+fn refusal(shape: Shape, edges: [Edge]) -> Text {
+  _ = Graph.from_edges(shape, edges) catch bad { return "{bad}" }
+  "accepted"
+}
+
+test refusal {
+  :undirected(0), []                 => "accepted"
+  :undirected(2), [(0, 2)]           => "edge (0, 2) names a node that the graph doesn't have"
+  :directed(2), [(-1, 0)]            => "edge (-1, 0) names a node that the graph doesn't have"
+  :two_sided(1, 2), [(1, 0)]         => "edge (1, 0) names a node that the graph doesn't have"
+  :undirected(2), [(1, 1)]           => "edge (1, 1) links a node to itself"
+  :directed(2), [(0, 0)]             => "edge (0, 0) links a node to itself"
+  :undirected(2), [(0, 1), (1, 0)]   => "edge (1, 0) is given twice"
+  :two_sided(1, 1), [(0, 0), (0, 0)] => "edge (0, 0) is given twice"
+}
+
+test "every small graph comes back as it was given" {
+  shape = each(Shape.undirected(4), :directed(3), :two_sided(2, 3))
+  for edges in model.all_graphs(shape) {
+    graph = Graph.from_edges(shape, edges.reversed())
+    expect graph.edges() == edges and graph.degrees == model.degrees_of(shape, edges)
+  }
+}
