@@ -3,6 +3,7 @@
 
 pub module
 
+import ./construct
 import ./feasibility
 import ./graph
 import ./request
@@ -21,3 +22,27 @@ pub type Shortfall = feasibility.Shortfall
 
 // Returns the rule that these degrees break, or none if some graph has them.
 pub fn check(degrees: Degrees) -> Violation? { feasibility.check(degrees) }
+
+// Returns a graph with exactly these degrees, or fails with the rule that they break. The same
+// degrees always give the same graph, which is far from a typical one until it's shuffled.
+pub fn build(degrees: Degrees) -> Graph fails Violation {
+  // The construction isn't proved. Its answer is checked on every call.
+  claim if succeeds { result.degrees == degrees }
+  claim fails == (check(degrees) is not none)
+
+  if check(degrees) is some(violation) { fail violation }
+  built = Graph.from_edges(shape_of(degrees), construct.edges_for(degrees)) catch bad {
+    panic("the construction went wrong: {bad}")
+  }
+
+  if built.degrees != degrees { panic("the construction gave a node the wrong degree") }
+  built
+}
+
+fn shape_of(degrees: Degrees) -> Shape {
+  match degrees {
+    :undirected(list) => :undirected(list.size)
+    :directed(outgoing, _) => :directed(outgoing.size)
+    :two_sided(left, right) => :two_sided(left.size, right.size)
+  }
+}

@@ -2,6 +2,7 @@
 // types.
 
 import degrees { Degrees, Edge, Shape }
+import random
 
 // Every edge that such a graph could have, in order.
 pub fn possible_edges(shape: Shape) -> List<Edge> {
@@ -21,6 +22,20 @@ pub fn all_graphs(shape: Shape) -> List<List<Edge>> {
   var graphs: List<List<Edge>> = [[]]
   for edge in possible_edges(shape) { graphs.append(graphs.map(edges => edges + [edge])) }
   graphs
+}
+
+// A graph whose nodes differ widely in how likely they are to be linked.
+pub fn random_edges(shape: Shape, edit rng: random.Rng) -> List<Edge> {
+  possible = possible_edges(shape)
+  weights = List.filled_by(possible.size + 1, _ => rng.float())
+  density = 3.0 * rng.float()
+  possible.filter(((a, b)) => rng.float() < density * weights[a] * weights[b])
+}
+
+// Whether every edge is possible, and none is there twice.
+pub fn is_simple(shape: Shape, edges: [Edge]) -> Bool {
+  distinct = Set.of(edges)
+  distinct.size == edges.size and Set.of(possible_edges(shape)).has_all(distinct)
 }
 
 pub fn degrees_of(shape: Shape, edges: [Edge]) -> Degrees {
