@@ -1,5 +1,7 @@
 // A graph without self-loops or repeated edges, whose degrees never change.
 
+part swap
+
 import ./request { Degrees }
 
 // The two nodes that an edge joins: (from, to) in a directed graph, and (left, right) in a
@@ -29,6 +31,7 @@ pub type Graph { pub readonly shape: Shape, pub readonly degrees: Degrees, movab
   claim every edge in @movable { is_allowed(@shape, edge) }
   claim describes(@shape, @degrees)
   claim has_degrees(@movable.keys(), @degrees)
+  claim every method { @degrees == old @degrees }
 
 pub fn Graph.from_edges(shape: Shape, edges: [Edge]) -> Graph fails BadEdge {
   var movable = Set<Edge>()

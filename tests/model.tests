@@ -13,7 +13,7 @@ pub fn possible_edges(shape: Shape) -> List<Edge> {
   }
 }
 
-fn pairs(firsts: Size, seconds: Size) -> List<Edge> {
+pub fn pairs(firsts: Size, seconds: Size) -> List<Edge> {
   List.filled_by(firsts * seconds, n => (n / seconds, n % seconds))
 }
 
@@ -84,4 +84,17 @@ pub fn small_shapes() -> List<Shape> {
   List.filled_by(7, nodes => Shape.undirected(nodes))
     + List.filled_by(5, nodes => Shape.directed(nodes))
     + pairs(4, 5).map(((left, right)) => Shape.two_sided(left, right))
+}
+
+pub fn as_listed(shape: Shape, edge: Edge) -> Edge {
+  if shape is :undirected(_) { (min(edge.0, edge.1), max(edge.0, edge.1)) } else { edge }
+}
+
+// The edges after a swap, if it gives a different simple graph. Both lists are in order.
+pub fn swapped(shape: Shape, edges: [Edge], first: Edge, second: Edge) -> List<Edge>? {
+  var after = copy edges
+  for edge in [first, second] { after.remove(try after.find(as_listed(shape, edge))) }
+  for edge in [(first.0, second.1), (second.0, first.1)] { after.push(as_listed(shape, edge)) }
+  after.sort()
+  if after != edges and is_simple(shape, after) { after } else { none }
 }

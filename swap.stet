@@ -1,0 +1,180 @@
+// Exchanges the ends of edges, which is the only way that a graph's edges change.
+
+part of graph
+
+// Why a swap wasn't made.
+pub type Rejection =
+  // These hold one of the edges that were named.
+  | missing(Edge)
+  | named_twice(Edge)
+  // These hold one of the edges that the swap would have made.
+  | self_loop(Edge)
+  | repeated(Edge)
+
+Rejection is Shown {
+  fn text(self) -> Text {
+    match self {
+      :missing(edge) => "the graph has no edge {edge}"
+      :named_twice(edge) => "edge {edge} can't be swapped with itself"
+      :self_loop(edge) => "the swap would link node {edge.0} to itself"
+      :repeated(edge) => "the swap would make edge {edge}, which the graph already has"
+    }
+  }
+}
+
+// Replaces the edges (a, b) and (c, d) with (a, d) and (c, b). In an undirected graph, give one of
+// them the other way round to get the other pairing.
+pub fn Graph.swap(edit self, first: Edge, second: Edge) fails Rejection {
+  claim if fails { identical(self, old self) }
+  claim if succeeds {
+    every edge: Edge {
+      @has(edge)
+        == (is_among(@shape, edge, [(first.0, second.1), (second.0, first.1)])
+          or ((old self).has(edge) and not is_among(@shape, edge, [first, second])))
+    }
+  }
+
+  @rewire([first, second], [(first.0, second.1), (second.0, first.1)])
+}
+
+// Replaces some edges with others that have the same ends, unless that would break a rule.
+fn Graph.rewire(edit self, removed: [Edge], added: [Edge]) fails Rejection {
+  proved require have_same_ends(removed, added)
+  claim if fails { identical(self, old self) }
+  claim if succeeds {
+    every edge: Edge {
+      @has(edge)
+        == (is_among(@shape, edge, added)
+          or ((old self).has(edge) and not is_among(@shape, edge, removed)))
+    }
+  }
+
+  @check_removable(removed)
+  @check_addable(added)
+  prove every edge in added { @shape.has_nodes(edge) } by {
+    prove starting_at(added, edge.0) > 0 and ending_at(added, edge.1) > 0
+    prove starting_at(removed, edge.0) > 0 and ending_at(removed, edge.1) > 0
+  }
+
+  remove_edges(@shape, edit @movable, removed)
+  add_edges(@shape, edit @movable, added)
+  prove every node: Int {
+    degree(@shape, @movable.keys(), End { node, is_first: true })
+        == degree(@shape, (old @movable).keys(), End { node, is_first: true })
+      and degree(@shape, @movable.keys(), End { node, is_first: false })
+        == degree(@shape, (old @movable).keys(), End { node, is_first: false })
+  }
+}
+
+fn Graph.check_removable(self, edges: [Edge]) fails Rejection {
+  claim succeeds == (are_distinct(@shape, edges) and every edge in edges { @has(edge) })
+
+  for at, edge in edges {
+    if not @has(edge) { fail :missing(edge) }
+    if @shape.is_listed(edge, edges[..at]) { fail :named_twice(edge) }
+  }
+}
+
+fn Graph.check_addable(self, edges: [Edge]) fails Rejection {
+  claim succeeds
+    == (are_distinct(@shape, edges)
+      and every edge in edges { not @shape.is_loop(edge) and not @has(edge) })
+
+  for at, edge in edges {
+    if @shape.is_loop(edge) { fail :self_loop(edge) }
+    if @has(edge) or @shape.is_listed(edge, edges[..at]) { fail :repeated(edge) }
+  }
+}
+
+fn Shape.is_listed(self, edge: Edge, edges: [Edge]) -> Bool {
+  edges.any(other => @stored_form(other) == @stored_form(edge))
+}
+
+fn remove_edges(shape: Shape, edit set: Set<Edge>, edges: [Edge]) {
+  proved require are_distinct(shape, edges),
+    every edge in edges { set.has(shape.stored_form(edge)) }
+  claim every edge: Edge {
+    set.has(edge) == ((old set).has(edge) and not is_stored_form(shape, edge, edges))
+  }
+
+  claim every end: End {
+    degree(shape, set.keys(), end)
+      == degree(shape, (old set).keys(), end) - degree(shape, edges, end)
+  }
+
+  for done, edge in edges {
+    invariant every other: Edge {
+      set.has(other) == ((old set).has(other) and not is_stored_form(shape, other, edges[..done]))
+    }
+
+    invariant every end: End {
+      degree(shape, set.keys(), end)
+        == degree(shape, (old set).keys(), end) - degree(shape, edges[..done], end)
+    }
+
+    set.swap_remove(shape.stored_form(edge))
+  }
+}
+
+fn add_edges(shape: Shape, edit set: Set<Edge>, edges: [Edge]) {
+  proved require are_distinct(shape, edges),
+    every edge in edges { not set.has(shape.stored_form(edge)) }
+  claim every edge: Edge {
+    set.has(edge) == ((old set).has(edge) or is_stored_form(shape, edge, edges))
+  }
+
+  claim every end: End {
+    degree(shape, set.keys(), end)
+      == degree(shape, (old set).keys(), end) + degree(shape, edges, end)
+  }
+
+  for done, edge in edges {
+    invariant every other: Edge {
+      set.has(other) == ((old set).has(other) or is_stored_form(shape, other, edges[..done]))
+    }
+
+    invariant every end: End {
+      degree(shape, set.keys(), end)
+        == degree(shape, (old set).keys(), end) + degree(shape, edges[..done], end)
+    }
+
+    set.add(shape.stored_form(edge))
+  }
+}
+
+// A node, as the first or the second end of an edge.
+data End { node: Int, is_first: Bool }
+
+// An undirected graph doesn't tell an edge's two ends apart.
+spec fn degree(shape: Shape, edges: [Edge], end: End) -> Int {
+  if shape is :undirected(_) {
+    return starting_at(edges, end.node) + ending_at(edges, end.node)
+  }
+
+  if end.is_first { starting_at(edges, end.node) } else { ending_at(edges, end.node) }
+}
+
+spec fn is_stored_form(shape: Shape, edge: Edge, edges: [Edge]) -> Bool {
+  any other in edges { edge == shape.stored_form(other) }
+}
+
+spec fn have_same_ends(some_edges: [Edge], others: [Edge]) -> Bool {
+  every node: Int {
+    starting_at(some_edges, node) == starting_at(others, node)
+      and ending_at(some_edges, node) == ending_at(others, node)
+  }
+}
+
+spec fn is_same_edge(shape: Shape, a: Edge, b: Edge) -> Bool {
+  a == b or (shape is :undirected(_) and a == (b.1, b.0))
+}
+
+spec fn is_among(shape: Shape, edge: Edge, edges: [Edge]) -> Bool {
+  any other in edges { is_same_edge(shape, edge, other) }
+}
+
+spec fn are_distinct(shape: Shape, edges: [Edge]) -> Bool {
+  every j in 0..edges.size {
+    every i in 0..j { not is_same_edge(shape, edges[i], edges[j]) }
+  }
+}

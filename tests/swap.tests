@@ -1,0 +1,45 @@
+import degrees { Edge, Graph, Shape }
+import ./model
+
+test "the way round that an undirected edge is given picks the pairing" {
+  start = Graph.from_edges(:undirected(4), [(0, 1), (2, 3)])
+  var one = copy start, other = copy start
+  one.swap((0, 1), (2, 3))
+  other.swap((0, 1), (3, 2))
+  expect one.edges() == [(0, 3), (1, 2)] and other.edges() == [(0, 2), (1, 3)]
+}
+
+fn swap_in_path(first: Edge, second: Edge) -> Text {
+  var graph = Graph.from_edges(:undirected(4), [(0, 1), (1, 2), (2, 3)])
+  graph.swap(first, second) catch why { return "{why}" }
+  "{graph.edges()}"
+}
+
+test swap_in_path {
+  (0, 1), (3, 2)  => "[(0, 2), (1, 2), (1, 3)]"
+  (0, 1), (0, 3)  => "the graph has no edge (0, 3)"
+  (7, -1), (0, 1) => "the graph has no edge (7, -1)"
+  (0, 1), (1, 0)  => "edge (1, 0) can't be swapped with itself"
+  (0, 1), (1, 2)  => "the swap would link node 1 to itself"
+  (0, 1), (2, 3)  => "the swap would make edge (2, 1), which the graph already has"
+}
+
+test "a swap in a small graph is made exactly when it gives another simple graph" {
+  shape = each(Shape.undirected(4), :directed(3), :two_sided(2, 3))
+  names = model.pairs(4, 4)
+  for edges in model.all_graphs(shape) {
+    for first in names {
+      for second in names {
+        var graph = Graph.from_edges(shape, edges)
+        expected = model.swapped(shape, edges, first, second)
+        expect was_swapped(edit graph, first, second) == (expected is not none)
+        expect graph.edges() == (expected else edges)
+      }
+    }
+  }
+}
+
+fn was_swapped(edit graph: Graph, first: Edge, second: Edge) -> Bool {
+  graph.swap(first, second) catch _ { return false }
+  true
+}
