@@ -1,6 +1,6 @@
 // A graph without self-loops or repeated edges, whose degrees never change.
 
-part swap
+part shuffle, swap
 
 import ./request { Degrees }
 

@@ -1,0 +1,65 @@
+// Compares what shuffles give with a list of all the graphs that they should.
+
+import degrees { Degrees, Edge, Graph, Shape, build }
+import random
+import ./model
+
+fn graphs_like(graph: Graph) -> List<List<Edge>> {
+  model.all_graphs(graph.shape)
+    .filter(edges => model.degrees_of(graph.shape, edges) == graph.degrees)
+}
+
+// Shuffles many copies of `start`, and applies a chi-squared test to the results.
+fn expect_fair(start: Graph, attempts: Size, expected: [List<Edge>]) {
+  per_graph = 100
+  var rng = random.new(2027), counts = Map<List<Edge>, Int>()
+  for _ in 0..per_graph * expected.size {
+    var graph = copy start
+    _ = graph.shuffle(attempts, n => rng.below(n))
+    counts.increment(graph.edges())
+  }
+
+  expect counts.keys().sorted() == expected.sorted()
+
+  // A fair shuffle is this far from the mean less than once in a hundred seeds.
+  freedom = F64(expected.size - 1)
+  chi_squared = F64(counts.values().sum(count => (count - per_graph).pow(2))) / F64(per_graph)
+  expect chi_squared <= freedom + 4.0 * (2.0 * freedom).sqrt()
+}
+
+// Walks from `start` until it has seen as many graphs as expected.
+fn expect_to_reach(take graph: Graph, expected: [List<Edge>]) {
+  var rng = random.new(2027), seen = Set.of([graph.edges()])
+  for attempt in 0..200_000 {
+    if attempt >= 20 and seen.size >= expected.size { break }
+    if graph.shuffle(1, n => rng.below(n)) == 1 { seen.add(graph.edges()) }
+  }
+
+  expect seen.keys().sorted() == expected.sorted()
+}
+
+test "each graph with the degrees comes up equally often" {
+  start = build(
+    each(
+      Degrees.undirected([1, 1, 1, 1]),
+      // Some of these graphs allow more swaps than others.
+      :undirected([3, 2, 2, 2, 1]),
+      :undirected([3, 3, 2, 2, 1, 1]),
+      // Two edges that can always be swapped, and a triangle that no swap of two can turn.
+      :directed([1, 1, 0, 0], [0, 0, 1, 1]),
+      :directed([1, 1, 1], [1, 1, 1]),
+      :directed([1, 1, 1, 1], [1, 1, 1, 1]),
+      :directed([2, 2, 1, 1], [1, 2, 1, 2]),
+      :two_sided([2, 1, 1], [2, 1, 1]),
+    )
+  )
+
+  expect_fair(start, 200, graphs_like(start))
+}
+
+test "a shuffle can reach every small graph with the same degrees" {
+  shape = each(Shape.undirected(5), :directed(4), :two_sided(3, 4))
+  for _, graphs in model.all_graphs(shape).group_by(edges => model.degrees_of(shape, edges)) {
+    expect_to_reach(Graph.from_edges(shape, graphs[0]), graphs)
+  }
+}
