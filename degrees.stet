@@ -14,6 +14,7 @@ pub type Graph = graph.Graph
 pub type Edge = graph.Edge
 pub type Shape = graph.Shape
 pub type BadEdge = graph.BadEdge
+pub type NoSuchEdge = graph.NoSuchEdge
 pub type Rejection = graph.Rejection
 
 pub type Violation = feasibility.Violation

@@ -27,11 +27,25 @@ BadEdge is Shown {
   }
 }
 
-pub type Graph { pub readonly shape: Shape, pub readonly degrees: Degrees, movable: Set<Edge> }
-  claim every edge in @movable { is_allowed(@shape, edge) }
+pub data NoSuchEdge { edge: Edge }
+
+NoSuchEdge is Shown {
+  fn text(self) -> Text { "the graph has no edge {@edge}" }
+}
+
+pub type Graph {
+  pub readonly shape: Shape,
+  pub readonly degrees: Degrees,
+  // Each edge is in one of these.
+  movable: Set<Edge>,
+  frozen: Set<Edge> = Set(),
+}
+  claim every edge in @movable { is_allowed(@shape, edge) and not @frozen.has(edge) }
+  claim every edge in @frozen { is_allowed(@shape, edge) }
   claim describes(@shape, @degrees)
-  claim has_degrees(@movable.keys(), @degrees)
-  claim every method { @degrees == old @degrees }
+  claim has_degrees(@movable.keys() + @frozen.keys(), @degrees)
+  claim every method { @degrees == old @degrees and @shape == old @shape }
+  claim every method except [freeze, unfreeze] { identical(@frozen, old @frozen) }
 
 pub fn Graph.from_edges(shape: Shape, edges: [Edge]) -> Graph fails BadEdge {
   var movable = Set<Edge>()
@@ -50,15 +64,52 @@ pub fn Graph.edges(self) -> List<Edge> {
   claim has_degrees(result, @degrees)
   claim every edge in result { is_allowed(@shape, edge) }
   claim every i in 1..result.size { result[i - 1] < result[i] }
+  claim every edge: Edge {
+    result.has(edge) == (is_allowed(@shape, edge) and @has(edge))
+  }
 
-  var edges = @movable.keys()
+  var edges = @movable.keys() + @frozen.keys()
   edges.sort()
   edges
 }
 
-pub fn Graph.edge_count(self) -> Int { @movable.size }
+pub fn Graph.edge_count(self) -> Int { @movable.size + @frozen.size }
 
-pub fn Graph.has(self, edge: Edge) -> Bool { @movable.has(@shape.stored_form(edge)) }
+pub fn Graph.has(self, edge: Edge) -> Bool {
+  @movable.has(@shape.stored_form(edge)) or @is_frozen(edge)
+}
+
+pub fn Graph.is_frozen(self, edge: Edge) -> Bool { @frozen.has(@shape.stored_form(edge)) }
+
+// Keeps an edge where it is, through every swap and shuffle. It may be frozen already.
+pub fn Graph.freeze(edit self, edge: Edge) fails NoSuchEdge {
+  claim succeeds == (old self).has(edge)
+  claim every other: Edge {
+    @has(other) == (old self).has(other)
+      and @is_frozen(other)
+        == ((old self).is_frozen(other) or (succeeds and is_same_edge(@shape, edge, other)))
+  }
+
+  if not @has(edge) { fail NoSuchEdge { edge } }
+  move_edge(@shape.stored_form(edge), edit @movable, edit @frozen)
+}
+
+// Lets an edge move again. It needn't be frozen.
+pub fn Graph.unfreeze(edit self, edge: Edge) fails NoSuchEdge {
+  claim succeeds == (old self).has(edge)
+  claim every other: Edge {
+    @has(other) == (old self).has(other)
+      and @is_frozen(other)
+        == ((old self).is_frozen(other) and not is_same_edge(@shape, edge, other))
+  }
+
+  if not @has(edge) { fail NoSuchEdge { edge } }
+  move_edge(@shape.stored_form(edge), edit @frozen, edit @movable)
+}
+
+fn move_edge(edge: Edge, edit from: Set<Edge>, edit to: Set<Edge>) {
+  if from.swap_remove(edge) { to.add(edge) }
+}
 
 fn Shape.has_nodes(self, edge: Edge) -> Bool {
   match self {

@@ -6,6 +6,9 @@
 
 part of graph
 
+// While any edge is frozen, one attempt in this many is a long swap.
+const long_swap_odds = 4
+
 // Tries `attempts` random swaps, and returns how many of them were made. `below(n)` has to return a
 // number from 0 to n - 1, each equally likely. If it fails, the swaps so far stay made.
 pub fn Graph.shuffle<E>(edit self, attempts: Size, below: fn(Int) -> Int fails E) -> Int fails E {
@@ -13,11 +16,8 @@ pub fn Graph.shuffle<E>(edit self, attempts: Size, below: fn(Int) -> Int fails E
 
   var made = 0
   for _ in 0..attempts {
-    // These may be the same edge. Without that chance of staying put, two edges that can always be
-    // swapped would be back where they began after any even number of attempts.
-    first = @pick_edge(below)
-    second = @pick_edge(below)
-    made += Int(@try_swap(first, second))
+    is_long = not @frozen.is_empty() and @movable.size >= 3 and draw(long_swap_odds, below) == 0
+    made += Int(if is_long { @try_long_swap(below) } else { @try_short_swap(below) })
   }
 
   made
@@ -38,20 +38,41 @@ fn draw<E>(limit: Int, below: fn(Int) -> Int fails E) -> Int fails E {
   number
 }
 
-fn Graph.try_swap(edit self, first: Edge, second: Edge) -> Bool {
-  (a, b) = first
-  (c, d) = second
+fn Graph.try_short_swap<E>(edit self, below: fn(Int) -> Int fails E) -> Bool fails E {
+  // These may be the same edge. Without that chance of staying put, two edges that can always be
+  // swapped would be back where they began after any even number of attempts.
+  (a, b) = @pick_edge(below)
+  (c, d) = @pick_edge(below)
   {
     if @shape is :directed(_) and b == c {
       // This swap would make a self-loop. But if the edges are two sides of a triangle, that can be
       // turned round, which swaps of two edges can't always do.
       @rewire([(a, b), (b, d), (d, a)], [(a, d), (b, a), (d, b)])
     } else {
-      @swap(first, second)
+      @swap((a, b), (c, d))
     }
   } catch _ {
     return false
   }
 
+  true
+}
+
+// Deals out the second ends of three or more edges again. Frozen edges can block every route of
+// short swaps between two graphs, but one long swap can always make the whole difference.
+fn Graph.try_long_swap<E>(edit self, below: fn(Int) -> Int fails E) -> Bool fails E {
+  var count = 3
+  while count < @movable.size and draw(2, below) == 0 { count += 1 }
+  removed = List.filled_by(count, _ => @pick_edge(below))
+
+  var added = copy removed
+  for i in 1..count {
+    invariant added.size == count and have_same_ends(removed, added)
+
+    j = draw(i + 1, below)
+    (added[i], added[j]) = ((added[i].0, added[j].1), (added[j].0, added[i].1))
+  }
+
+  @rewire(removed, added) catch _ { return false }
   true
 }

@@ -6,6 +6,7 @@ part of graph
 pub type Rejection =
   // These hold one of the edges that were named.
   | missing(Edge)
+  | frozen(Edge)
   | named_twice(Edge)
   // These hold one of the edges that the swap would have made.
   | self_loop(Edge)
@@ -15,6 +16,7 @@ Rejection is Shown {
   fn text(self) -> Text {
     match self {
       :missing(edge) => "the graph has no edge {edge}"
+      :frozen(edge) => "edge {edge} is frozen"
       :named_twice(edge) => "edge {edge} can't be swapped with itself"
       :self_loop(edge) => "the swap would link node {edge.0} to itself"
       :repeated(edge) => "the swap would make edge {edge}, which the graph already has"
@@ -67,10 +69,12 @@ fn Graph.rewire(edit self, removed: [Edge], added: [Edge]) fails Rejection {
 }
 
 fn Graph.check_removable(self, edges: [Edge]) fails Rejection {
-  claim succeeds == (are_distinct(@shape, edges) and every edge in edges { @has(edge) })
+  claim succeeds
+    == (are_distinct(@shape, edges) and every edge in edges { @has(edge) and not @is_frozen(edge) })
 
   for at, edge in edges {
     if not @has(edge) { fail :missing(edge) }
+    if @is_frozen(edge) { fail :frozen(edge) }
     if @shape.is_listed(edge, edges[..at]) { fail :named_twice(edge) }
   }
 }

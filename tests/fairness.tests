@@ -63,3 +63,46 @@ test "a shuffle can reach every small graph with the same degrees" {
     expect_to_reach(Graph.from_edges(shape, graphs[0]), graphs)
   }
 }
+
+fn with_frozen(take graph: Graph, frozen: [Edge]) -> Graph {
+  for edge in frozen {
+    graph.freeze(edge) catch _ { panic("no edge {edge}") }
+  }
+
+  graph
+}
+
+test "a shuffle gets past frozen edges that block every swap of two" {
+  diagonal: List<Edge> = [(0, 0), (1, 1), (2, 2)]
+  one: List<Edge> = [(0, 1), (1, 2), (2, 0)]
+  other: List<Edge> = [(0, 2), (1, 0), (2, 1)]
+  start = with_frozen(Graph.from_edges(:two_sided(3, 3), diagonal + one), diagonal)
+  expect_fair(start, 500, [(diagonal + one).sorted(), (diagonal + other).sorted()])
+}
+
+test "each graph with the frozen edges comes up equally often" {
+  graph = build(
+    each(
+      Degrees.undirected([3, 3, 2, 2, 1, 1]),
+      :directed([2, 2, 1, 1], [1, 2, 1, 2]),
+      :two_sided([2, 2, 1], [2, 1, 1, 1]),
+    )
+  )
+
+  frozen = graph.edges()[0]
+  expect_fair(
+    with_frozen(graph, [frozen]),
+    200,
+    graphs_like(graph).filter(edges => edges.has(frozen)),
+  )
+}
+
+test "a shuffle can reach every small graph with the same frozen edges" (seed: Int) {
+  var rng = random.new(seed)
+  for shape in [Shape.undirected(5), :directed(4), :two_sided(3, 4)] {
+    edges = model.possible_edges(shape).filter(_ => rng.chance(0.6))
+    frozen = edges.filter(_ => rng.chance(0.4))
+    graph = with_frozen(Graph.from_edges(shape, edges), frozen)
+    expect_to_reach(graph, graphs_like(graph).filter(other => frozen.all(edge => other.has(edge))))
+  }
+}
