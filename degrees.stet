@@ -15,6 +15,7 @@ pub type Edge = graph.Edge
 pub type Shape = graph.Shape
 pub type BadEdge = graph.BadEdge
 pub type NoSuchEdge = graph.NoSuchEdge
+pub type NotConnected = graph.NotConnected
 pub type Rejection = graph.Rejection
 
 pub type Violation = feasibility.Violation

@@ -2,6 +2,7 @@
 
 part shuffle, swap
 
+import ./connectivity { Network }
 import ./request { Degrees }
 
 // The two nodes that an edge joins: (from, to) in a directed graph, and (left, right) in a
@@ -33,18 +34,34 @@ NoSuchEdge is Shown {
   fn text(self) -> Text { "the graph has no edge {@edge}" }
 }
 
+pub type NotConnected = not_undirected | no_path(from: Int, to: Int)
+
+NotConnected is Shown {
+  fn text(self) -> Text {
+    match self {
+      :not_undirected => "only an undirected graph can be kept connected"
+      :no_path(from, to) => "the graph isn't connected, since node {from} has no path to node {to}"
+    }
+  }
+}
+
 pub type Graph {
   pub readonly shape: Shape,
   pub readonly degrees: Degrees,
   // Each edge is in one of these.
   movable: Set<Edge>,
   frozen: Set<Edge> = Set(),
+  // The same edges again, if the graph has to stay connected.
+  network: Network? = none,
 }
   claim every edge in @movable { is_allowed(@shape, edge) and not @frozen.has(edge) }
   claim every edge in @frozen { is_allowed(@shape, edge) }
   claim describes(@shape, @degrees)
   claim has_degrees(@movable.keys() + @frozen.keys(), @degrees)
   claim every method { @degrees == old @degrees and @shape == old @shape }
+  claim every method except [keep_connected] {
+    @is_kept_connected() == (old self).is_kept_connected()
+  }
   claim every method except [freeze, unfreeze] { identical(@frozen, old @frozen) }
 
 pub fn Graph.from_edges(shape: Shape, edges: [Edge]) -> Graph fails BadEdge {
@@ -106,6 +123,19 @@ pub fn Graph.unfreeze(edit self, edge: Edge) fails NoSuchEdge {
   if not @has(edge) { fail NoSuchEdge { edge } }
   move_edge(@shape.stored_form(edge), edit @frozen, edit @movable)
 }
+
+// From now on, rejects any swap that would disconnect the graph. It has to be connected already.
+pub fn Graph.keep_connected(edit self) fails NotConnected {
+  claim has_same_edges(self, old self)
+  claim if succeeds { @is_kept_connected() } else { identical(self, old self) }
+
+  :undirected(nodes) = @shape else fail :not_undirected
+  var network = Network.of(nodes, @movable.keys() + @frozen.keys())
+  if network.find_unreachable() is some(node) { fail :no_path(0, node) }
+  @network = network
+}
+
+pub fn Graph.is_kept_connected(self) -> Bool { @network is not none }
 
 fn move_edge(edge: Edge, edit from: Set<Edge>, edit to: Set<Edge>) {
   if from.swap_remove(edge) { to.add(edge) }
@@ -181,6 +211,12 @@ pub spec fn has_degrees(edges: [Edge], degrees: Degrees) -> Bool {
         and every node, degree in seconds { degree == ending_at(edges, node) }
     }
   }
+}
+
+// The same edges are frozen, and the others are the same and in the same order, so that a shuffle
+// would pick the same ones.
+pub spec fn has_same_edges(a: Graph, b: Graph) -> Bool {
+  identical(a.movable, b.movable) and identical(a.frozen, b.frozen)
 }
 
 pub spec fn starting_at(edges: [Edge], node: Int) -> Int { edges.count(edge => edge.0 == node) }

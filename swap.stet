@@ -11,6 +11,8 @@ pub type Rejection =
   // These hold one of the edges that the swap would have made.
   | self_loop(Edge)
   | repeated(Edge)
+  // The graph is being kept connected.
+  | disconnects
 
 Rejection is Shown {
   fn text(self) -> Text {
@@ -20,6 +22,7 @@ Rejection is Shown {
       :named_twice(edge) => "edge {edge} can't be swapped with itself"
       :self_loop(edge) => "the swap would link node {edge.0} to itself"
       :repeated(edge) => "the swap would make edge {edge}, which the graph already has"
+      :disconnects => "the swap would disconnect the graph"
     }
   }
 }
@@ -27,7 +30,7 @@ Rejection is Shown {
 // Replaces the edges (a, b) and (c, d) with (a, d) and (c, b). In an undirected graph, give one of
 // them the other way round to get the other pairing.
 pub fn Graph.swap(edit self, first: Edge, second: Edge) fails Rejection {
-  claim if fails { identical(self, old self) }
+  claim if fails { has_same_edges(self, old self) }
   claim if succeeds {
     every edge: Edge {
       @has(edge)
@@ -42,7 +45,7 @@ pub fn Graph.swap(edit self, first: Edge, second: Edge) fails Rejection {
 // Replaces some edges with others that have the same ends, unless that would break a rule.
 fn Graph.rewire(edit self, removed: [Edge], added: [Edge]) fails Rejection {
   proved require have_same_ends(removed, added)
-  claim if fails { identical(self, old self) }
+  claim if fails { has_same_edges(self, old self) }
   claim if succeeds {
     every edge: Edge {
       @has(edge)
@@ -53,6 +56,10 @@ fn Graph.rewire(edit self, removed: [Edge], added: [Edge]) fails Rejection {
 
   @check_removable(removed)
   @check_addable(added)
+  if edit @network is some(network) and not network.try_replace(removed, added) {
+    fail :disconnects
+  }
+
   prove every edge in added { @shape.has_nodes(edge) } by {
     prove starting_at(added, edge.0) > 0 and ending_at(added, edge.1) > 0
     prove starting_at(removed, edge.0) > 0 and ending_at(removed, edge.1) > 0

@@ -106,3 +106,25 @@ test "a shuffle can reach every small graph with the same frozen edges" (seed: I
     expect_to_reach(graph, graphs_like(graph).filter(other => frozen.all(edge => other.has(edge))))
   }
 }
+
+test "each connected graph comes up equally often" {
+  var start = Graph.from_edges(
+    :undirected(6),
+    [(0, 1), (1, 2), (2, 3), (3, 4), (4, 5)] + each([], [(0, 5)], [(0, 2)]),
+  )
+  start.keep_connected()
+  expect_fair(start, 200, graphs_like(start).filter(edges => model.is_connected(6, edges)))
+}
+
+test "a shuffle can reach every small connected graph with the same frozen edges" {
+  var rng = random.new(1)
+  share = each(0.0, 0.4)
+  connected = model.all_graphs(:undirected(6))
+    .filter(edges => edges.size <= 7 and model.is_connected(6, edges))
+  for _, graphs in connected.group_by(edges => model.degrees_of(:undirected(6), edges)) {
+    frozen = graphs[0].filter(_ => rng.chance(share))
+    var graph = with_frozen(Graph.from_edges(:undirected(6), graphs[0]), frozen)
+    graph.keep_connected()
+    expect_to_reach(graph, graphs.filter(other => frozen.all(edge => other.has(edge))))
+  }
+}

@@ -98,3 +98,14 @@ pub fn swapped(shape: Shape, edges: [Edge], first: Edge, second: Edge) -> List<E
   after.sort()
   if after != edges and is_simple(shape, after) { after } else { none }
 }
+
+pub fn is_connected(nodes: Size, edges: [Edge]) -> Bool {
+  var reached = List.filled_by(nodes, node => node == 0)
+  for _ in 0..nodes {
+    for (a, b) in edges {
+      if reached[a] or reached[b] { (reached[a], reached[b]) = (true, true) }
+    }
+  }
+
+  not reached.has(false)
+}

@@ -1,0 +1,119 @@
+// Keeps an undirected graph's neighbor lists, to find out whether a swap would cut it in two.
+
+import ./graph { Edge }
+
+pub type Network {
+  neighbors: List<List<Int>>,
+  // The last search that reached each node. Searches have ever higher marks, so that none has to
+  // clear what the others left.
+  marks: List<Int>,
+  last_mark: Int = 0,
+  // These are kept between calls only for their memory.
+  near: Search = Search {},
+  far: Search = Search {},
+}
+
+// A breadth-first search, which has visited the neighbors of the first `visited` nodes that it
+// found. `work` is how many neighbors those had.
+type Search { mark: Int = 0, found: List<Int> = [], visited: Int = 0, work: Int = 0 }
+
+pub fn Network.of(node_count: Size, edges: [Edge]) -> Network {
+  var network = Network {
+    neighbors: List.filled(node_count, List<Int>()),
+    marks: List.filled(node_count, 0),
+  }
+
+  network.link(edges)
+  network
+}
+
+// Returns a node that has no path to node 0, if there is one.
+pub fn Network.find_unreachable(edit self) -> Int? {
+  if @neighbors.is_empty() { return none }
+
+  @last_mark += 1
+  @near.start(0, @last_mark, edit @marks)
+  while @near.next() is some(node) { @near.visit(@neighbors[node], edit @marks) }
+  @marks.find_where(mark => mark != @last_mark)
+}
+
+// Replaces some edges of a connected network with others that have the same ends. If it would no
+// longer be connected, this leaves its edges as they were, and returns false.
+pub fn Network.try_replace(edit self, removed: [Edge], added: [Edge]) -> Bool {
+  @unlink(removed)
+  @link(added)
+
+  // It's connected if there's still a path in place of each removed edge. One of them needn't be
+  // tried. If only that one had crossed a cut, the degrees on one side would have added up to an
+  // odd number before, and to an even number now.
+  for (a, b) in removed[1..] {
+    if not @has_path(a, b) {
+      @unlink(added)
+      @link(removed)
+      return false
+    }
+  }
+
+  true
+}
+
+fn Network.link(edit self, edges: [Edge]) {
+  for (a, b) in edges {
+    @neighbors[a].push(b)
+    @neighbors[b].push(a)
+  }
+}
+
+fn Network.unlink(edit self, edges: [Edge]) {
+  for (a, b) in edges {
+    remove_neighbor(edit @neighbors[a], b)
+    remove_neighbor(edit @neighbors[b], a)
+  }
+}
+
+fn remove_neighbor(edit neighbors: List<Int>, node: Int) {
+  _ = neighbors.swap_remove(neighbors.find(node) else panic("only a graph's own edges are removed"))
+}
+
+// Searches from both nodes, and always advances the search that will have done less. In a
+// well-linked graph they soon meet, and a piece that's cut off costs only twice its own edges.
+fn Network.has_path(edit self, a: Int, b: Int) -> Bool {
+  @last_mark += 2
+  @near.start(a, @last_mark - 1, edit @marks)
+  @far.start(b, @last_mark, edit @marks)
+  while @near.next() is some(near_node) and @far.next() is some(far_node) {
+    is_near_cheaper =
+      @near.work + @neighbors[near_node].size <= @far.work + @neighbors[far_node].size
+    neighbors = @neighbors[if is_near_cheaper { near_node } else { far_node }]
+    other_mark = if is_near_cheaper { @far.mark } else { @near.mark }
+    if neighbors.any(node => @marks[node] == other_mark) { return true }
+
+    edit search = if is_near_cheaper { @near } else { @far }
+    search.visit(neighbors, edit @marks)
+  }
+
+  false
+}
+
+fn Search.start(edit self, node: Int, mark: Int, edit marks: [Int]) {
+  @mark = mark
+  @found.clear()
+  @found.push(node)
+  @visited = 0
+  @work = 0
+  marks[node] = mark
+}
+
+fn Search.next(self) -> Int? { try @found.get(@visited) }
+
+// Visits the next node's neighbors.
+fn Search.visit(edit self, neighbors: [Int], edit marks: [Int]) {
+  @visited += 1
+  @work += neighbors.size
+  for node in neighbors {
+    if marks[node] != @mark {
+      marks[node] = @mark
+      @found.push(node)
+    }
+  }
+}

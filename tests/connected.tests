@@ -1,0 +1,72 @@
+import degrees { Edge, Graph }
+import random
+import ./model
+
+fn ring(nodes: Size) -> List<Edge> { List.filled_by(nodes, node => (node, (node + 1) % nodes)) }
+
+test "a swap that would split a ring is rejected" {
+  var graph = Graph.from_edges(:undirected(6), ring(6))
+  expect not graph.is_kept_connected()
+  graph.keep_connected()
+  before = graph.edges()
+  expect graph.swap((0, 1), (3, 4)) fails :disconnects
+  expect graph.edges() == before and graph.is_kept_connected()
+  expect graph.swap((0, 1), (4, 3)) succeeds
+}
+
+test "only a connected, undirected graph can be kept connected" {
+  var split = Graph.from_edges(:undirected(4), [(0, 1), (2, 3)])
+  expect split.keep_connected() fails :no_path(0, 2)
+  expect not split.is_kept_connected()
+
+  var directed = Graph.from_edges(:directed(3), ring(3))
+  expect directed.keep_connected() fails :not_undirected
+}
+
+fn can_keep_connected(take graph: Graph) -> Bool {
+  graph.keep_connected() catch _ { return false }
+  true
+}
+
+test "every small graph that's connected can be kept so" {
+  nodes = each(0..6)
+  for edges in model.all_graphs(:undirected(nodes)) {
+    graph = Graph.from_edges(:undirected(nodes), edges)
+    expect can_keep_connected(graph) == model.is_connected(nodes, edges)
+  }
+}
+
+// A random tree with a few more edges, so that many swaps would disconnect it.
+fn sparse_graph(nodes: Size, edit rng: random.Rng) -> Graph {
+  var edges = Set.of(List.filled_by(nodes - 1, n => (rng.below(n + 1), n + 1)))
+  edges.extend(rng.sample(model.possible_edges(:undirected(nodes)), rng.below(5)))
+  var graph = Graph.from_edges(:undirected(nodes), edges.keys()) catch e { panic("{e}") }
+  graph.keep_connected() catch e { panic("{e}") }
+  graph
+}
+
+test "a run of swaps and shuffles rejects just the swaps that it should" (seed: Int) {
+  var rng = random.new(seed)
+  nodes = rng.between(4, 20)
+  var graph = sparse_graph(nodes, edit rng)
+  frozen = rng.sample(graph.edges(), rng.below(3))
+  for edge in frozen { graph.freeze(edge) }
+
+  for _ in 0..60 {
+    before = graph.edges()
+    [first, (c, d)] = rng.sample(before, 2) else panic("there are at least three edges")
+    second = if rng.chance(0.5) { (c, d) } else { (d, c) }
+    var expected = copy before
+    if model.swapped(graph.shape, before, first, second) is some(after)
+        and model.is_connected(nodes, after)
+        and frozen.all(edge => after.has(edge)) {
+      expected = after
+    }
+
+    graph.swap(first, second) catch _ {}
+    expect graph.edges() == expected
+
+    _ = graph.shuffle(3, n => rng.below(n))
+    expect model.is_connected(nodes, graph.edges())
+  }
+}
