@@ -11,7 +11,9 @@ pub fn edges_for(degrees: Degrees) -> List<Edge> {
   }
 }
 
-// Havel and Hakimi's method: link one node to those that need the most, and repeat.
+// Havel and Hakimi's method: link one node to those that need the most, and repeat. If that's
+// always the node that needs the least, the graph is connected whenever it can be (Horvát and
+// Modes, 2021), which build_connected relies on.
 fn undirected_edges(degrees: [Int]) -> List<Edge> {
   var edges = List<Edge>(), waiting = Waiting.of(degrees)
   while waiting.nodes.pop() is some(least) {

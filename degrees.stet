@@ -26,6 +26,9 @@ pub type Shortfall = feasibility.Shortfall
 // Returns the rule that these degrees break, or none if some graph has them.
 pub fn check(degrees: Degrees) -> Violation? { feasibility.check(degrees) }
 
+// Returns the rule that these degrees break, or none if some connected, undirected graph has them.
+pub fn check_connected(degrees: [Int]) -> Violation? { feasibility.check_connected(degrees) }
+
 // Returns a graph with exactly these degrees, or fails with the rule that they break. The same
 // degrees always give the same graph, which is far from a typical one until it's shuffled.
 pub fn build(degrees: Degrees) -> Graph fails Violation {
@@ -39,6 +42,18 @@ pub fn build(degrees: Degrees) -> Graph fails Violation {
   }
 
   if built.degrees != degrees { panic("the construction gave a node the wrong degree") }
+  built
+}
+
+// Returns a connected, undirected graph with these degrees, which swaps and shuffles keep
+// connected.
+pub fn build_connected(degrees: [Int]) -> Graph fails Violation {
+  claim if succeeds { result.degrees is :undirected(list) and list == degrees }
+  claim if succeeds { result.is_kept_connected() }
+
+  if check_connected(degrees) is some(violation) { fail violation }
+  var built = build(:undirected(degrees))
+  built.keep_connected() catch problem { panic("the construction went wrong: {problem}") }
   built
 }
 

@@ -32,6 +32,9 @@ pub type Violation =
   | fulkerson(Shortfall)
   // They're left nodes, whose degrees exceed min(degree, k) for each right node.
   | gale_ryser(Shortfall)
+  // These two are only for a graph that has to be connected.
+  | isolated(node: Int)
+  | too_few_edges(edges: Int, needed: Int)
 
 Violation is Shown {
   fn text(self) -> Text {
@@ -49,6 +52,10 @@ Violation is Shown {
       :erdos_gallai(shortfall) => shortfall.explain("Erdős–Gallai", :undirected)
       :fulkerson(shortfall) => shortfall.explain("Fulkerson–Chen–Anstee", :outgoing)
       :gale_ryser(shortfall) => shortfall.explain("Gale–Ryser", :left)
+      :isolated(node) => "node {node} has degree 0, so it can't be connected to the others"
+      :too_few_edges(edges, needed) => {
+        "the degrees give {edges} edges, but connecting the nodes takes at least {needed}"
+      }
     }
   }
 }
@@ -73,6 +80,16 @@ pub fn check(degrees: Degrees) -> Violation? {
     :directed(outgoing, incoming) => check_directed(outgoing, incoming)
     :two_sided(left, right) => check_two_sided(left, right)
   }
+}
+
+// Returns none exactly when some connected, undirected graph has these degrees.
+pub fn check_connected(degrees: [Int]) -> Violation? {
+  if check_undirected(degrees) is some(violation) { return violation }
+  if degrees.size > 1 and degrees.find(0) is some(node) { return :isolated(node) }
+
+  edges = degrees.sum() / 2
+  needed = degrees.size - 1
+  if edges < needed { :too_few_edges(edges, needed) } else { none }
 }
 
 fn check_undirected(degrees: [Int]) -> Violation? {

@@ -1,4 +1,4 @@
-import degrees { Edge, Graph }
+import degrees { Degrees, Edge, Graph, build_connected, check, check_connected }
 import random
 import ./model
 
@@ -69,4 +69,49 @@ test "a run of swaps and shuffles rejects just the swaps that it should" (seed: 
     _ = graph.shuffle(3, n => rng.below(n))
     expect model.is_connected(nodes, graph.edges())
   }
+}
+
+fn message(list: [Int]) -> Text { check_connected(list).map(why => "{why}") else "possible" }
+
+test message {
+  []           => "possible"
+  [0]          => "possible"
+  [1, 1]       => "possible"
+  [1, 0, 1]    => "node 1 has degree 0, so it can't be connected to the others"
+  [1, 1, 1, 1] => "the degrees give 2 edges, but connecting the nodes takes at least 3"
+  [1, 1, 1]    => "the degrees add up to 3, which is odd, but every edge has two ends"
+}
+
+fn expect_built_connected(list: [Int]) {
+  graph = build_connected(list)
+  expect graph.is_kept_connected() and model.is_connected(list.size, graph.edges())
+  expect model.degrees_of(:undirected(list.size), graph.edges()) == :undirected(list)
+}
+
+test "a small list is built exactly when a connected graph fits it" {
+  nodes = each(0..=6)
+  graphs = model.all_graphs(:undirected(nodes)).filter(edges => model.is_connected(nodes, edges))
+  possible = Set.of(graphs.map(edges => model.degrees_of(:undirected(nodes), edges)))
+  for request in model.all_requests(:undirected(nodes)) {
+    :undirected(list) = request else panic("the shape is undirected")
+    violation = check_connected(list)
+    expect (violation is none) == possible.has(request)
+    match violation {
+      none => expect_built_connected(list)
+      some(:isolated(node)) => expect list[node] == 0
+      some(:too_few_edges(edges, needed)) => {
+        expect 2 * edges == list.sum() and edges < needed and needed == nodes - 1
+      }
+      else => expect violation == check(request)
+    }
+  }
+}
+
+expect build_connected([1, 1, 1, 1]) fails :too_few_edges(2, 3)
+
+test "the degrees of a larger sparse graph are built connected" (seed: Int) {
+  var rng = random.new(seed)
+  graph = sparse_graph(rng.between(2, 60), edit rng)
+  :undirected(list) = graph.degrees else panic("the graph is undirected")
+  expect_built_connected(list)
 }
