@@ -1,4 +1,5 @@
-import degrees { Degrees, OutOfRange, Shortfall, Violation, check }
+import degrees { Degrees, OutOfRange, Shape, Shortfall, Violation, build, check }
+import random
 import ./model
 
 fn message(request: Degrees) -> Text { check(request).map(why => "{why}") else "possible" }
@@ -45,6 +46,42 @@ test "a small request is refused exactly when no graph fits it, and for a true r
 
 test "any refusal gives a true reason" (request: Degrees) {
   if check(request) is some(why) { expect is_true_of(why, request) }
+}
+
+// Moves one link to a node that has at least as many, which takes a list toward being impossible.
+fn skew(edit list: List<Int>, partners: Int, edit rng: random.Rng) {
+  (from, to) = (rng.below(list.size), rng.below(list.size))
+  if 0 < list[from] <= list[to] < partners {
+    list[from] -= 1
+    list[to] += 1
+  }
+}
+
+test "a larger request is built until the step that makes it impossible" (seed: Int) {
+  var rng = random.new(seed)
+  nodes = rng.between(7, 16)
+  for shape in [Shape.undirected(nodes), :directed(nodes), :two_sided(nodes, nodes + 3)] {
+    var request = model.degrees_of(shape, model.random_edges(shape, edit rng))
+    for _ in 0..300 {
+      if check(request) is some(why) {
+        expect is_true_of(why, request)
+        break
+      }
+
+      expect model.degrees_of(shape, build(request).edges()) == request
+      match edit request {
+        :undirected(list) => skew(edit list, nodes - 1, edit rng)
+        :directed(first, second) => {
+          skew(edit first, nodes - 1, edit rng)
+          skew(edit second, nodes - 1, edit rng)
+        }
+        :two_sided(left, right) => {
+          skew(edit left, nodes + 3, edit rng)
+          skew(edit right, nodes, edit rng)
+        }
+      }
+    }
+  }
 }
 
 // Works a violation out again, by the textbook's formula.

@@ -1,0 +1,60 @@
+// Builds and shuffles large graphs of each kind, checks the results and prints the times.
+
+import degrees { Degrees, Graph }
+import random
+
+fn timed<T, E>(label: Str, work: fn() -> T fails E) -> T fails E {
+  start = Clock.monotonic()
+  answer = work()
+  Console.print("{label}: {(Clock.monotonic() - start).ms()} ms")
+  answer
+}
+
+// Most of these degrees are small, and a few are in the thousands.
+fn heavy_tailed(nodes: Size, edit rng: random.Rng) -> List<Int> {
+  var list =
+    List.filled_by(nodes, _ => (1.0 / (1.0 - rng.float()).pow(0.6)).to_int_clamped(1, 3_000))
+  list[0] += list.sum() % 2
+  list
+}
+
+fn shuffle_and_check(name: Str, take graph: Graph, attempts: Size, edit rng: random.Rng) {
+  label = "{name}, {graph.edge_count()} edges, {attempts} attempts"
+  made = timed(label, () => graph.shuffle(attempts, n => rng.below(n)))
+  if made == 0 { panic("no swap was made") }
+
+  // Making it again from its edges counts the degrees, and refuses loops and repeats.
+  var again = Graph.from_edges(graph.shape, graph.edges())
+  if again.degrees != graph.degrees { panic("a degree changed") }
+  if graph.is_kept_connected() { again.keep_connected() }
+}
+
+fn main() {
+  var rng = random.new(1)
+  first = heavy_tailed(1_000_000, edit rng)
+  var second = copy first
+  rng.shuffle(edit second)
+  requests = [
+    Degrees.undirected(first),
+    :directed(first, second),
+    :two_sided(first, second),
+    :undirected(List.filled(2_000, 1_000)),
+  ]
+
+  for request in requests {
+    graph = timed("build {request.name}", () => degrees.build(request))
+    shuffle_and_check(request.name, graph, 2_000_000, edit rng)
+  }
+
+  // A ring is the worst case for staying connected, since each check has to go right round it.
+  connected = [
+    ("connected", List.filled(100_000, 6)),
+    ("connected with hubs", heavy_tailed(100_000, edit rng).map(degree => degree + 1)),
+    ("connected ring", List.filled(10_000, 2)),
+  ]
+
+  for (name, list) in connected {
+    graph = timed("build {name}", () => degrees.build_connected(list))
+    shuffle_and_check(name, graph, 30_000, edit rng)
+  }
+}
