@@ -64,10 +64,23 @@ pub type Graph {
   }
   claim every method except [freeze, unfreeze] { identical(@frozen, old @frozen) }
 
+// Makes a graph from the caller's own edges, none of which is frozen at first.
 pub fn Graph.from_edges(shape: Shape, edges: [Edge]) -> Graph fails BadEdge {
+  claim succeeds
+    == (are_distinct(shape, edges)
+      and every edge in edges { is_allowed(shape, shape.stored_form(edge)) })
+  claim if succeeds {
+    result.shape == shape and every edge: Edge { result.has(edge) == is_among(shape, edge, edges) }
+  }
+
   var movable = Set<Edge>()
   movable.reserve(edges.size)
-  for edge in edges {
+  for done, edge in edges {
+    invariant are_distinct(shape, edges[..done])
+    invariant every other: Edge {
+      movable.has(other) == is_stored_form(shape, other, edges[..done])
+    }
+
     if not shape.has_nodes(edge) { fail :unknown_node(edge) }
     if shape.is_loop(edge) { fail :self_loop(edge) }
     if not movable.add(shape.stored_form(edge)) { fail :repeated(edge) }

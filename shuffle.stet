@@ -64,15 +64,21 @@ fn Graph.try_long_swap<E>(edit self, below: fn(Int) -> Int fails E) -> Bool fail
   var count = 3
   while count < @movable.size and draw(2, below) == 0 { count += 1 }
   removed = List.filled_by(count, _ => @pick_edge(below))
+  places = List.filled_by(count, i => if i == 0 { 0 } else { draw(i + 1, below) })
+  @rewire(removed, deal_ends(removed, places)) catch _ { return false }
+  true
+}
 
-  var added = copy removed
-  for i in 1..count {
-    invariant added.size == count and have_same_ends(removed, added)
+// A Fisher-Yates shuffle of the second ends, in which edge i trades with edge places[i].
+fn deal_ends(edges: [Edge], places: [Int]) -> List<Edge> {
+  claim have_same_ends(edges, result)
 
-    j = draw(i + 1, below)
-    (added[i], added[j]) = ((added[i].0, added[j].1), (added[j].0, added[i].1))
+  var dealt = copy edges
+  for i, j in places {
+    invariant have_same_ends(edges, dealt)
+
+    (dealt[i], dealt[j]) = ((dealt[i].0, dealt[j].1), (dealt[j].0, dealt[i].1))
   }
 
-  @rewire(removed, added) catch _ { return false }
-  true
+  dealt
 }

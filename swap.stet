@@ -30,11 +30,18 @@ Rejection is Shown {
 // Replaces the edges (a, b) and (c, d) with (a, d) and (c, b). In an undirected graph, give one of
 // them the other way round to get the other pairing.
 pub fn Graph.swap(edit self, first: Edge, second: Edge) fails Rejection {
+  spec added = [(first.0, second.1), (second.0, first.1)]
+
   claim if fails { has_same_edges(self, old self) }
+
+  // Unless it would disconnect the graph, a swap is made exactly when it breaks no rule.
+  claim (succeeds or fails :disconnects)
+    == ((old self).can_remove([first, second]) and (old self).can_add(added))
+  claim if fails :disconnects { @is_kept_connected() }
   claim if succeeds {
     every edge: Edge {
       @has(edge)
-        == (is_among(@shape, edge, [(first.0, second.1), (second.0, first.1)])
+        == (is_among(@shape, edge, added)
           or ((old self).has(edge) and not is_among(@shape, edge, [first, second])))
     }
   }
@@ -46,6 +53,9 @@ pub fn Graph.swap(edit self, first: Edge, second: Edge) fails Rejection {
 fn Graph.rewire(edit self, removed: [Edge], added: [Edge]) fails Rejection {
   proved require have_same_ends(removed, added)
   claim if fails { has_same_edges(self, old self) }
+  claim (succeeds or fails :disconnects)
+    == ((old self).can_remove(removed) and (old self).can_add(added))
+  claim if fails :disconnects { @is_kept_connected() }
   claim if succeeds {
     every edge: Edge {
       @has(edge)
@@ -76,8 +86,7 @@ fn Graph.rewire(edit self, removed: [Edge], added: [Edge]) fails Rejection {
 }
 
 fn Graph.check_removable(self, edges: [Edge]) fails Rejection {
-  claim succeeds
-    == (are_distinct(@shape, edges) and every edge in edges { @has(edge) and not @is_frozen(edge) })
+  claim succeeds == @can_remove(edges) and not (fails :disconnects)
 
   for at, edge in edges {
     if not @has(edge) { fail :missing(edge) }
@@ -87,9 +96,7 @@ fn Graph.check_removable(self, edges: [Edge]) fails Rejection {
 }
 
 fn Graph.check_addable(self, edges: [Edge]) fails Rejection {
-  claim succeeds
-    == (are_distinct(@shape, edges)
-      and every edge in edges { not @shape.is_loop(edge) and not @has(edge) })
+  claim succeeds == @can_add(edges) and not (fails :disconnects)
 
   for at, edge in edges {
     if @shape.is_loop(edge) { fail :self_loop(edge) }
@@ -150,6 +157,16 @@ fn add_edges(shape: Shape, edit set: Set<Edge>, edges: [Edge]) {
     }
 
     set.add(shape.stored_form(edge))
+  }
+}
+
+spec fn Graph.can_remove(self, edges: [Edge]) -> Bool {
+  are_distinct(@shape, edges) and every edge in edges { @has(edge) and not @is_frozen(edge) }
+}
+
+spec fn Graph.can_add(self, edges: [Edge]) -> Bool {
+  are_distinct(@shape, edges) and every edge in edges {
+    (edge.0 != edge.1 or @shape is :two_sided(_, _)) and not @has(edge)
   }
 }
 
