@@ -131,10 +131,8 @@ fn unequal_sums(first: [Int], second: [Int]) -> Violation? {
 // Finds the least k for which the k largest senders have more edges to send than the receivers can
 // take from them. A receiver takes at most one from each sender, and none from itself.
 fn first_shortfall(sends: [Int], receives: [Int], are_same_nodes: Bool) -> Shortfall? {
+  // Textbooks break ties by in-degree, but any order of them finds a shortfall (Berger, 2014).
   var senders = List.filled_by(sends.size, node => node)
-
-  // Of two equal senders, the one that receives more is harder to satisfy, so it has to come first.
-  if are_same_nodes { senders.sort_by_int(node => -receives[node]) }
   senders.sort_by_int(node => -sends[node])
 
   // `capacity` is the sum of min(degree, k) over the receivers, of which `large` have a degree of
