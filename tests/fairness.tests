@@ -72,12 +72,23 @@ fn with_frozen(take graph: Graph, frozen: [Edge]) -> Graph {
   graph
 }
 
+// Links each left node to the right node that's `shift` further on.
+fn diagonal(nodes: Size, shift: Int) -> List<Edge> {
+  List.filled_by(nodes, node => (node, (node + shift) % nodes))
+}
+
 test "a shuffle gets past frozen edges that block every swap of two" {
-  diagonal: List<Edge> = [(0, 0), (1, 1), (2, 2)]
-  one: List<Edge> = [(0, 1), (1, 2), (2, 0)]
-  other: List<Edge> = [(0, 2), (1, 0), (2, 1)]
-  start = with_frozen(Graph.from_edges(:two_sided(3, 3), diagonal + one), diagonal)
-  expect_fair(start, 500, [(diagonal + one).sorted(), (diagonal + other).sorted()])
+  frozen = diagonal(3, 0)
+  one = (frozen + diagonal(3, 1)).sorted()
+  other = (frozen + diagonal(3, 2)).sorted()
+  expect_fair(with_frozen(Graph.from_edges(:two_sided(3, 3), one), frozen), 500, [one, other])
+}
+
+test "a shuffle gets past frozen edges that block every swap of two or three" {
+  frozen = diagonal(4, 2) + diagonal(4, 3)
+  one = (frozen + diagonal(4, 0)).sorted()
+  other = (frozen + diagonal(4, 1)).sorted()
+  expect_to_reach(with_frozen(Graph.from_edges(:two_sided(4, 4), one), frozen), [one, other])
 }
 
 test "each graph with the frozen edges comes up equally often" {
