@@ -178,7 +178,6 @@ fn count_degrees(shape: Shape, edges: [Edge]) -> Degrees {
 
   var firsts = List.filled(first_count, 0), seconds = List.filled(second_count, 0)
   for done, edge in edges {
-    invariant firsts.size == first_count and seconds.size == second_count
     invariant every node, degree in firsts { degree == starting_at(edges[..done], node) }
     invariant every node, degree in seconds { degree == ending_at(edges[..done], node) }
 

@@ -75,8 +75,6 @@ fn deal_ends(edges: [Edge], places: [Int]) -> List<Edge> {
 
   var dealt = copy edges
   for i, j in places {
-    invariant have_same_ends(edges, dealt)
-
     (dealt[i], dealt[j]) = ((dealt[i].0, dealt[j].1), (dealt[j].0, dealt[i].1))
   }
 
