@@ -13,3 +13,13 @@
 5. An edge that I froze stays where it is.
 6. A graph that I asked to keep connected stays connected.
 7. A long shuffle favors no graph over another, and depends only on my random numbers.
+
+## Other rules
+- If a request breaks several rules, it's told the first of these: sizes, ranges, parity or sums, the inequality, an isolated node, too few edges. The inequality is given at the least k that fails, for the k nodes of highest degree, and a tie goes to the lower number.
+- A violation's message names at most ten nodes. Its `Shortfall` has them all.
+- A graph with no nodes or one node counts as connected.
+- A swap that would give back the same two edges is rejected as repeating an edge.
+- Freezing a frozen edge, or unfreezing one that isn't, does nothing. Both fail for an edge that the graph doesn't have.
+- A graph that's kept connected can't stop being so. For a free one, use `build`, or give its edges to `from_edges`.
+- The same calls with the same random numbers give the same graph. The order in which edges were given or frozen is part of that.
+- A shuffle of fewer than two movable edges asks for no random numbers. If the caller's source of them fails, the failure is passed on, and the swaps so far stay made.

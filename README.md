@@ -1,3 +1,91 @@
 # degrees
 
-A Stet package that builds graphs from lists of degrees, explains impossible lists, and shuffles graphs without changing any degree.
+A Stet package that builds a graph in which each node has a requested number of links (its degree), explains impossible requests, and shuffles graphs without changing any degree. Use it to compare a network with random ones that have the same degrees.
+
+Add it to your project with `stet add PATH/TO/THIS/FOLDER lab/degrees`, and then:
+
+```stet
+import lab/degrees { Graph }
+import random
+
+fn main() {
+  var rng = random.new(42)
+
+  // Build a graph from degrees, and shuffle it, since it isn't random yet.
+  var built = degrees.build(:undirected([3, 2, 2, 2, 1]))
+  _ = built.shuffle(100 * built.edge_count(), n => rng.below(n))
+  Console.print("{built.edges()}")
+
+  // Or shuffle a graph of your own, keeping it connected and one edge in place.
+  var ring = Graph.from_edges(:undirected(5), [(0, 1), (1, 2), (2, 3), (3, 4), (4, 0)])
+  ring.keep_connected()
+  ring.freeze((0, 1))
+  swaps = ring.shuffle(100 * ring.edge_count(), n => rng.below(n))
+  Console.print("{ring.edges()} after {swaps} swaps")
+
+  if degrees.check(:undirected([3, 3, 1, 1])) is some(why) { Console.print("{why}") }
+}
+```
+
+It prints:
+
+```text
+[(0, 2), (0, 3), (0, 4), (1, 2), (1, 3)]
+[(0, 1), (0, 2), (1, 3), (2, 4), (3, 4)] after 74 swaps
+the Erdős–Gallai inequality fails at k = 2: nodes 0, 1 need a total degree of 6, but can have at most 4
+```
+
+demo/main.stet is a whole comparison. It asks whether a network has more triangles than chance would give.
+
+## The calls
+
+Nodes are numbered from 0, and an edge is a pair of them. A two-sided graph numbers each side separately, so its edge `(2, 2)` links left node 2 to right node 2.
+
+| Kind | Its `Degrees` | Its `Shape` | An edge |
+|-|-|-|-|
+| Undirected | `:undirected(list)` | `:undirected(nodes)` | either way round |
+| Directed | `:directed(outgoing, incoming)` | `:directed(nodes)` | `(from, to)` |
+| Two-sided | `:two_sided(left, right)` | `:two_sided(left, right)` | `(left, right)` |
+
+| Call | What it does |
+|-|-|
+| `check(degrees)` | Returns the `Violation` that makes the degrees impossible, or none. |
+| `build(degrees)` | Returns a `Graph` with those degrees, or fails with the `Violation`. |
+| `check_connected(list)`, `build_connected(list)` | The same for a connected, undirected graph, which is then kept connected. |
+| `Graph.from_edges(shape, edges)` | Takes your own graph. It fails on an unknown node, a self-loop or a repeated edge. |
+| `edges()`, `edge_count()`, `has(edge)`, `degrees`, `shape` | Read a graph. The edges come in ascending order. |
+| `freeze(edge)`, `unfreeze(edge)`, `is_frozen(edge)` | Hold an edge in place, or let it go. |
+| `keep_connected()`, `is_kept_connected()` | Reject later swaps that would disconnect the graph. It has to be undirected and connected already. |
+| `swap((a, b), (c, d))` | Replaces those edges with `(a, d)` and `(c, b)`, or fails with a `Rejection` that says why. |
+| `shuffle(attempts, below)` | Tries that many random swaps, and returns how many were made. `below(n)` is your random number from 0 to n - 1. |
+
+A `Violation` prints as a sentence, and also holds the numbers. It's a degree that's out of range, an odd sum, lists whose sizes or sums differ, or the Erdős–Gallai, Fulkerson–Chen–Anstee or Gale–Ryser inequality with the nodes that break it. For a connected graph it may also be an isolated node or too few edges.
+
+## How long to shuffle
+
+In the long run, every graph that meets your conditions is equally likely. So that all of them can be reached, a shuffle also turns directed triangles round and, while any edge is frozen, sometimes exchanges ends among three or more edges.
+
+No number of attempts is known to be enough for every graph. It's usual to make 10 to 100 for each edge. Dense graphs and many frozen edges need more, and a change that only one particular long swap can make is very rare in a large graph. So look at how many swaps were made, and check that your statistic has settled. Fix the number of attempts before you sample, since stopping after a number of *successful* swaps is biased.
+
+On one core, a graph of two million edges takes under half a second to build, or two seconds if it's directed, and about 0.5 µs for each attempt. Staying connected takes a search for each swap: about 8 µs with 100,000 well-linked nodes. In a ring or a tree, that search can cover the whole graph, and takes 100 µs for a ring of 10,000.
+
+## What's proved and what's tested
+
+Proved, for calls that return:
+- Every graph's edges give each node exactly the degree in `degrees`, and no swap or shuffle changes those, whatever random numbers it's given.
+- No graph has a self-loop, a repeated edge or an edge to an unknown node.
+- `from_edges` accepts exactly the lists that have none of those, and its graph has just the edges given.
+- A frozen edge stays in the graph through every swap and shuffle.
+- A rejected swap changes no edge. One that's made changes just the two edges named.
+- A swap is made exactly when it names two different edges that are there and not frozen, and its new edges are neither self-loops nor there already. The one exception is that a graph that's kept connected may reject it as disconnecting.
+
+Checked on every call, with a panic if it's false:
+- A built graph has the degrees that were asked for, and one from `build_connected` is connected.
+- Each of your random numbers is in range.
+
+Only tested, against a list of all graphs of up to six nodes (four if directed, three by four if two-sided), or a part of that list, and on larger random graphs:
+- A list is refused only if no graph fits it, every other list is built, and each `Violation` is true.
+- The search for a path is right, so that a graph that's kept connected stays so, and no swap is wrongly rejected as disconnecting.
+- A shuffle can reach every graph that meets the conditions, and favors none. That's tested on small graphs alone.
+
+test/large.stet builds and shuffles graphs of a million nodes, and prints the times.
