@@ -2,12 +2,8 @@
 
 import degrees { Degrees, Edge, Graph, Shape, build }
 import random
+import ./helpers { diagonal, graphs_like, with_frozen }
 import ./model
-
-fn graphs_like(graph: Graph) -> List<List<Edge>> {
-  model.all_graphs(graph.shape)
-    .filter(edges => model.degrees_of(graph.shape, edges) == graph.degrees)
-}
 
 // Shuffles many copies of `start`, and applies a chi-squared test to the results.
 fn expect_fair(start: Graph, attempts: Size, expected: [List<Edge>]) {
@@ -62,19 +58,6 @@ test "a shuffle can reach every small graph with the same degrees" {
   for _, graphs in model.all_graphs(shape).group_by(edges => model.degrees_of(shape, edges)) {
     expect_to_reach(Graph.from_edges(shape, graphs[0]), graphs)
   }
-}
-
-fn with_frozen(take graph: Graph, frozen: [Edge]) -> Graph {
-  for edge in frozen {
-    graph.freeze(edge) catch _ { panic("no edge {edge}") }
-  }
-
-  graph
-}
-
-// Links each left node to the right node that's `shift` further on.
-fn diagonal(nodes: Size, shift: Int) -> List<Edge> {
-  List.filled_by(nodes, node => (node, (node + shift) % nodes))
 }
 
 test "a shuffle gets past frozen edges that block every swap of two" {

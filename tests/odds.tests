@@ -1,0 +1,137 @@
+// Works out the exact odds of one attempt, by giving it every possible run of random numbers. This
+// finds a bias that's far too small to show in samples.
+
+import degrees { Edge, Graph, Shape }
+import ./helpers { diagonal, graphs_like, with_frozen }
+import ./model
+
+data Draw { number: Int, limit: Int }
+
+// The numbers for one attempt. Once they're used up, it goes on with zeros.
+type Run { draws: List<Draw> = [], used: Int = 0 }
+
+fn Run.below(edit self, limit: Int) -> Int {
+  // An attempt that tried again after a rejection would go on for ever.
+  expect @used < 100
+  if @used == @draws.size { @draws.push(Draw { number: 0, limit }) }
+  @used += 1
+  @draws[@used - 1].number
+}
+
+fn Run.chance(self) -> F64 {
+  var chance = 1.0
+  for draw in @draws { chance /= F64(draw.limit) }
+  chance
+}
+
+// Moves on to the next run, as an odometer does. Returns false after the last one.
+fn Run.advance(edit self) -> Bool {
+  @used = 0
+  while @draws.pop() is some(last) {
+    if last.number + 1 < last.limit {
+      @draws.push(Draw { ..last, number: last.number + 1 })
+      return true
+    }
+  }
+
+  false
+}
+
+// The chance of each graph after one attempt.
+type Odds = Map<List<Edge>, F64>
+
+fn odds_from(start: Graph) -> Odds {
+  var odds = Odds(), run = Run {}
+  loop {
+    var graph = copy start
+    _ = graph.shuffle(1, n => run.below(n))
+    odds.get_or_insert(graph.edges(), 0.0) += run.chance()
+    if not run.advance() { return odds }
+  }
+}
+
+// Every graph is equally likely in the long run if each change is as likely as its undoing, each
+// graph can be reached, and an attempt may stay put.
+fn expect_no_bias(graphs: [Graph]) {
+  odds_by_graph = Map.of(graphs, graph => (graph.edges(), odds_from(graph)))
+  for from, odds in odds_by_graph {
+    expect odds.has(from)
+    for to, chance in odds {
+      expect odds_by_graph.has(to) and odds_by_graph[to].has(from)
+
+      // This allows only for rounding.
+      expect (odds_by_graph[to][from] - chance).abs() < 1e-9 * chance
+    }
+  }
+
+  var reached = Set.of([graphs[0].edges()])
+  for _ in graphs {
+    for edges in reached.keys() { reached.extend(odds_by_graph[edges].keys()) }
+  }
+
+  expect reached.size == graphs.size
+}
+
+// Every graph that has these frozen edges, and the same degrees as these edges give.
+fn all_like(shape: Shape, movable: [Edge], frozen: [Edge]) -> List<Graph> {
+  graphs_like(Graph.from_edges(shape, movable + frozen))
+    .filter(edges => frozen.all(edge => edges.has(edge)))
+    .map(edges => with_frozen(Graph.from_edges(shape, edges), frozen))
+}
+
+fn kept_connected(graphs: [Graph]) -> List<Graph> {
+  var kept = graphs.filter(graph => model.is_connected(6, graph.edges()))
+  for edit graph in kept { graph.keep_connected() }
+  kept
+}
+
+test "short swaps favor no small graph" {
+  shape = each(Shape.undirected(5), :directed(4), :two_sided(3, 3))
+  for _, graphs in model.all_graphs(shape).group_by(edges => model.degrees_of(shape, edges)) {
+    expect_no_bias(graphs.map(edges => Graph.from_edges(shape, edges)))
+  }
+}
+
+test "short swaps favor no connected graph" {
+  edges = [(0, 1), (1, 2), (2, 3), (3, 4), (4, 5)] + each([], [(0, 5)], [(0, 2)])
+  expect_no_bias(kept_connected(all_like(:undirected(6), edges, [])))
+}
+
+// In each of these, some graphs allow more long swaps than others.
+test "long swaps favor no graph" {
+  graphs = each(
+    all_like(:undirected(6), [(0, 1), (2, 3), (4, 5)], [(0, 2), (0, 3), (1, 4)]),
+    all_like(:directed(4), [(0, 1), (1, 2), (2, 3), (3, 0)], [(0, 2)]),
+    all_like(:two_sided(3, 4), [(0, 0), (0, 1), (1, 2), (2, 3)], [(1, 0), (2, 1)]),
+    kept_connected(all_like(:undirected(6), [(0, 1), (2, 3), (4, 5)], [(0, 2), (0, 3), (1, 4)])),
+    kept_connected(all_like(:undirected(6), [(0, 1), (2, 3), (4, 5)], [(1, 2), (3, 4)])),
+  )
+
+  expect graphs.size > 2
+  expect_no_bias(graphs)
+}
+
+test "a long swap turns undirected edges round" {
+  // Only the ring 0-1-2-3-4-5-0 is free, and a graph has every second edge of it.
+  frozen = model.possible_edges(:undirected(6)).filter(((a, b)) => b - a != 1 and b - a != 5)
+  graphs = all_like(:undirected(6), [(0, 1), (2, 3), (4, 5)], frozen)
+  expect graphs.size == 2
+  expect_no_bias(graphs)
+}
+
+// An attempt has too many runs to try them all here, so this gives it the one that moves every
+// edge. The graph has no other way to change.
+test "a long swap can move any number of edges" {
+  nodes = each(3..=40)
+  frozen = List.filled_by(nodes - 2, n => n + 2).flat_map(shift => diagonal(nodes, shift))
+  start = Graph.from_edges(:two_sided(nodes, nodes), diagonal(nodes, 0) + frozen)
+
+  // Freezing the last edge first leaves the movable ones in the order that they were given.
+  var graph = with_frozen(start, frozen.reversed())
+  choose_longest = List.filled(nodes - 2, 0)
+  pick_each_edge = List.filled_by(nodes, n => n)
+  trade_with_previous = List.filled_by(nodes - 1, n => n)
+  var numbers = (choose_longest + pick_each_edge + trade_with_previous).reversed()
+  expect graph.shuffle(1, _ => numbers.pop() else panic("it asked for too many numbers")) == 1
+  expect graph.edges() == (diagonal(nodes, 1) + frozen).sorted() and numbers.is_empty()
+}
