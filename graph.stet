@@ -73,6 +73,8 @@ pub fn Graph.from_edges(shape: Shape, edges: [Edge]) -> Graph fails BadEdge {
     result.shape == shape and every edge: Edge { result.has(edge) == is_among(shape, edge, edges) }
   }
 
+  claim if fails bad { is_true_fault(bad, shape, edges) }
+
   var movable = Set<Edge>()
   movable.reserve(edges.size)
   for done, edge in edges {
@@ -114,6 +116,7 @@ pub fn Graph.is_frozen(self, edge: Edge) -> Bool { @frozen.has(@shape.stored_for
 // Keeps an edge where it is, through every swap and shuffle. It may be frozen already.
 pub fn Graph.freeze(edit self, edge: Edge) fails NoSuchEdge {
   claim succeeds == (old self).has(edge)
+  claim if fails missing { missing.edge == edge and identical(self, old self) }
   claim every other: Edge {
     @has(other) == (old self).has(other)
       and @is_frozen(other)
@@ -127,6 +130,7 @@ pub fn Graph.freeze(edit self, edge: Edge) fails NoSuchEdge {
 // Lets an edge move again. It needn't be frozen.
 pub fn Graph.unfreeze(edit self, edge: Edge) fails NoSuchEdge {
   claim succeeds == (old self).has(edge)
+  claim if fails missing { missing.edge == edge and identical(self, old self) }
   claim every other: Edge {
     @has(other) == (old self).has(other)
       and @is_frozen(other)
@@ -201,6 +205,14 @@ pub spec fn is_allowed(shape: Shape, edge: Edge) -> Bool {
     :undirected(nodes) => 0 <= edge.0 < edge.1 < nodes
     :directed(nodes) => 0 <= edge.0 < nodes and 0 <= edge.1 < nodes and edge.0 != edge.1
     :two_sided(left, right) => 0 <= edge.0 < left and 0 <= edge.1 < right
+  }
+}
+
+spec fn is_true_fault(bad: BadEdge, shape: Shape, edges: [Edge]) -> Bool {
+  match bad {
+    :unknown_node(edge) => edges.has(edge) and not shape.has_nodes(edge)
+    :self_loop(edge) => edges.has(edge) and edge.0 == edge.1 and shape is not :two_sided(_, _)
+    :repeated(edge) => is_second_mention(shape, edge, edges)
   }
 }
 

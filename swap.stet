@@ -37,7 +37,7 @@ pub fn Graph.swap(edit self, first: Edge, second: Edge) fails Rejection {
   // Unless it would disconnect the graph, a swap is made exactly when it breaks no rule.
   claim (succeeds or fails :disconnects)
     == ((old self).can_remove([first, second]) and (old self).can_add(added))
-  claim if fails :disconnects { @is_kept_connected() }
+  claim if fails why { (old self).is_true_reason(why, [first, second], added) }
   claim if succeeds {
     every edge: Edge {
       @has(edge)
@@ -55,7 +55,7 @@ fn Graph.rewire(edit self, removed: [Edge], added: [Edge]) fails Rejection {
   claim if fails { has_same_edges(self, old self) }
   claim (succeeds or fails :disconnects)
     == ((old self).can_remove(removed) and (old self).can_add(added))
-  claim if fails :disconnects { @is_kept_connected() }
+  claim if fails why { (old self).is_true_reason(why, removed, added) }
   claim if succeeds {
     every edge: Edge {
       @has(edge)
@@ -86,7 +86,8 @@ fn Graph.rewire(edit self, removed: [Edge], added: [Edge]) fails Rejection {
 }
 
 fn Graph.check_removable(self, edges: [Edge]) fails Rejection {
-  claim succeeds == @can_remove(edges) and not (fails :disconnects)
+  claim succeeds == @can_remove(edges)
+  claim if fails why { @stops_removal(why, edges) }
 
   for at, edge in edges {
     if not @has(edge) { fail :missing(edge) }
@@ -96,7 +97,8 @@ fn Graph.check_removable(self, edges: [Edge]) fails Rejection {
 }
 
 fn Graph.check_addable(self, edges: [Edge]) fails Rejection {
-  claim succeeds == @can_add(edges) and not (fails :disconnects)
+  claim succeeds == @can_add(edges)
+  claim if fails why { @stops_addition(why, edges) }
 
   for at, edge in edges {
     if @shape.is_loop(edge) { fail :self_loop(edge) }
@@ -170,6 +172,29 @@ spec fn Graph.can_add(self, edges: [Edge]) -> Bool {
   }
 }
 
+spec fn Graph.is_true_reason(self, why: Rejection, removed: [Edge], added: [Edge]) -> Bool {
+  @stops_removal(why, removed)
+    or @stops_addition(why, added)
+    or (why is :disconnects and @is_kept_connected())
+}
+
+spec fn Graph.stops_removal(self, why: Rejection, edges: [Edge]) -> Bool {
+  match why {
+    :missing(edge) => edges.has(edge) and not @has(edge)
+    :frozen(edge) => edges.has(edge) and @is_frozen(edge)
+    :named_twice(edge) => is_second_mention(@shape, edge, edges)
+    else => false
+  }
+}
+
+spec fn Graph.stops_addition(self, why: Rejection, edges: [Edge]) -> Bool {
+  match why {
+    :self_loop(edge) => edges.has(edge) and edge.0 == edge.1 and @shape is not :two_sided(_, _)
+    :repeated(edge) => edges.has(edge) and (@has(edge) or is_second_mention(@shape, edge, edges))
+    else => false
+  }
+}
+
 // A node, as the first or the second end of an edge.
 data End { node: Int, is_first: Bool }
 
@@ -199,6 +224,10 @@ spec fn is_same_edge(shape: Shape, a: Edge, b: Edge) -> Bool {
 
 spec fn is_among(shape: Shape, edge: Edge, edges: [Edge]) -> Bool {
   any other in edges { is_same_edge(shape, edge, other) }
+}
+
+spec fn is_second_mention(shape: Shape, edge: Edge, edges: [Edge]) -> Bool {
+  any at, other in edges { other == edge and is_among(shape, edge, edges[..at]) }
 }
 
 spec fn are_distinct(shape: Shape, edges: [Edge]) -> Bool {

@@ -23,6 +23,17 @@ test "only a connected, undirected graph can be kept connected" {
   expect directed.keep_connected() fails :not_undirected
 }
 
+fn why_not_connected(take graph: Graph) -> Text {
+  graph.keep_connected() catch why { return "{why}" }
+  "connected"
+}
+
+expect why_not_connected(Graph.from_edges(:two_sided(1, 1), [(0, 0)]))
+  == "only an undirected graph can be kept connected"
+
+expect why_not_connected(Graph.from_edges(:undirected(3), [(0, 2)]))
+  == "the graph isn't connected, since node 0 has no path to node 1"
+
 fn can_keep_connected(take graph: Graph) -> Bool {
   graph.keep_connected() catch _ { return false }
   true

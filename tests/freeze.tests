@@ -8,6 +8,7 @@ test "a frozen edge can't be swapped until it's unfrozen" {
   graph.freeze((2, 3))
   expect graph.is_frozen((2, 3)) and not graph.is_frozen((0, 1))
   expect graph.swap((0, 1), (2, 3)) fails :frozen((2, 3))
+  expect graph.swap((3, 2), (0, 1)) fails :frozen((3, 2))
   expect graph.edges() == [(0, 1), (2, 3)] and graph.edge_count() == 2
 
   graph.unfreeze((2, 3))

@@ -20,6 +20,8 @@ test swap_in_path {
   (0, 1), (0, 3)  => "the graph has no edge (0, 3)"
   (7, -1), (0, 1) => "the graph has no edge (7, -1)"
   (0, 1), (1, 0)  => "edge (1, 0) can't be swapped with itself"
+  (1, 2), (0, 1)  => "the swap would link node 1 to itself"
+  (0, 1), (2, 1)  => "the swap would make edge (0, 1), which the graph already has"
   (0, 1), (1, 2)  => "the swap would link node 1 to itself"
   (0, 1), (2, 3)  => "the swap would make edge (2, 1), which the graph already has"
 }
