@@ -25,6 +25,12 @@ test "a message names only the first few nodes" {
   // Twelve left nodes each need both right nodes, and the second can take only eleven.
   request = Degrees.two_sided(List.filled(12, 2) + [0], [13, 11])
   expect message(request).contains("k = 12: nodes 0, 1, 2, 3, 4, 5, 6, 7, 8, 9 and 2 more need")
+  expect check(request) is some(:gale_ryser(short)) and short.nodes == List.filled_by(12, n => n)
+}
+
+test "a message names all of ten nodes" {
+  request = Degrees.two_sided(List.filled(10, 2) + [0], [11, 9])
+  expect message(request).contains("k = 10: nodes 0, 1, 2, 3, 4, 5, 6, 7, 8, 9 need")
 }
 
 test "a degree too large to add up is refused" {

@@ -70,7 +70,7 @@ pub fn all_requests(shape: Shape) -> List<Degrees> {
   }
 }
 
-fn all_lists(size: Size, largest: Int) -> List<List<Int>> {
+pub fn all_lists(size: Size, largest: Int) -> List<List<Int>> {
   var lists: List<List<Int>> = [[]]
   for _ in 0..size {
     lists = lists.flat_map(list => List.filled_by(largest + 1, n => list + [n]))
