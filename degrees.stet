@@ -31,9 +31,10 @@ pub fn check_connected(degrees: [Int]) -> Violation? { feasibility.check_connect
 
 // Returns a graph with exactly these degrees, or fails with the rule that they break. The same
 // degrees always give the same graph, which is far from a typical one until it's shuffled.
-pub fn build(degrees: Degrees) -> Graph fails Violation {
+pub fn build(degrees: Degrees) -> Graph fails Violation uses nothing {
   // The construction isn't proved. Its answer is checked on every call.
   claim if succeeds { result.degrees == degrees }
+  claim if succeeds { result.is_free() }
   claim fails == (check(degrees) is not none)
 
   if check(degrees) is some(violation) { fail violation }
@@ -47,7 +48,7 @@ pub fn build(degrees: Degrees) -> Graph fails Violation {
 
 // Returns a connected, undirected graph with these degrees, which swaps and shuffles keep
 // connected.
-pub fn build_connected(degrees: [Int]) -> Graph fails Violation {
+pub fn build_connected(degrees: [Int]) -> Graph fails Violation uses nothing {
   claim if succeeds { result.degrees is :undirected(list) and list == degrees }
   claim if succeeds { result.is_kept_connected() }
 

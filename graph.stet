@@ -73,6 +73,7 @@ pub fn Graph.from_edges(shape: Shape, edges: [Edge]) -> Graph fails BadEdge {
     result.shape == shape and every edge: Edge { result.has(edge) == is_among(shape, edge, edges) }
   }
 
+  claim if succeeds { result.is_free() }
   claim if fails bad { is_true_fault(bad, shape, edges) }
 
   var movable = Set<Edge>()
@@ -117,6 +118,7 @@ pub fn Graph.is_frozen(self, edge: Edge) -> Bool { @frozen.has(@shape.stored_for
 pub fn Graph.freeze(edit self, edge: Edge) fails NoSuchEdge {
   claim succeeds == (old self).has(edge)
   claim if fails missing { missing.edge == edge and identical(self, old self) }
+  claim if (old self).is_frozen(edge) { identical(self, old self) }
   claim every other: Edge {
     @has(other) == (old self).has(other)
       and @is_frozen(other)
@@ -131,6 +133,7 @@ pub fn Graph.freeze(edit self, edge: Edge) fails NoSuchEdge {
 pub fn Graph.unfreeze(edit self, edge: Edge) fails NoSuchEdge {
   claim succeeds == (old self).has(edge)
   claim if fails missing { missing.edge == edge and identical(self, old self) }
+  claim if not (old self).is_frozen(edge) { identical(self, old self) }
   claim every other: Edge {
     @has(other) == (old self).has(other)
       and @is_frozen(other)
@@ -236,6 +239,9 @@ pub spec fn has_degrees(edges: [Edge], degrees: Degrees) -> Bool {
     }
   }
 }
+
+// No edge is frozen, and the graph needn't stay connected.
+pub spec fn Graph.is_free(self) -> Bool { @frozen.is_empty() and not @is_kept_connected() }
 
 // The same edges are frozen, and the others are the same and in the same order, so that a shuffle
 // would pick the same ones.

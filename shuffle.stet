@@ -11,7 +11,8 @@ const long_swap_odds = 4
 
 // Tries `attempts` random swaps, and returns how many of them were made. `below(n)` has to return a
 // number from 0 to n - 1, each equally likely. If it fails, the swaps so far stay made.
-pub fn Graph.shuffle<E>(edit self, attempts: Size, below: fn(Int) -> Int fails E) -> Int fails E {
+pub fn Graph.shuffle<E>(edit self, attempts: Size, below: fn(Int) -> Int fails E) -> Int fails E
+    uses nothing {
   if @movable.size < 2 { return 0 }
 
   var made = 0

@@ -1,5 +1,9 @@
 import degrees { Degrees, Edge, Graph, Shape, build }
 import random
+import runtime
+import sim
+import tasks
+import ./helpers { with_frozen }
 import ./model
 
 fn shuffled(take graph: Graph, attempts: Size, seed: Int) -> List<Edge> {
@@ -45,4 +49,42 @@ test "a source of numbers may fail, and the swaps before that stay made" {
   var graph = Graph.from_edges(:two_sided(2, 2), [(0, 0), (1, 1)]), numbers: List<Int> = [0, 0, 1]
   expect graph.shuffle(5, _ => numbers.pop() else fail OutOfNumbers {}) fails OutOfNumbers {}
   expect graph.edges() == [(0, 1), (1, 0)]
+}
+
+test "a shuffle of fewer than two movable edges asks for no numbers" {
+  edges: List<Edge> = [(0, 1), (2, 3), (4, 5)]
+  shape = each(Shape.undirected(6), :directed(6), :two_sided(6, 6))
+  movable = each(0, 1)
+  frozen = edges[movable..each(movable, 3)]
+  var graph = with_frozen(Graph.from_edges(shape, edges[..movable] + frozen), frozen)
+  expect graph.shuffle(10, _ => fail OutOfNumbers {}) == 0
+}
+
+// Shuffles with good numbers, apart from the one at `bad_at`, which is just out of range.
+fn shuffle_with_bad_number(take graph: Graph, bad_at: Int, is_negative: Bool) {
+  var rng = random.new(1), asked = 0
+  _ = graph.shuffle(100, n => {
+    asked += 1
+    if asked != bad_at { rng.below(n) } else if is_negative { -1 } else { n }
+  })
+}
+
+test "a number that's out of range panics, wherever it's asked for" {
+  // These are enough numbers for several short and long swaps.
+  bad_at = each(1..=80)
+  is_negative = each(false, true)
+  edges = List.filled_by(5, n => (n, n + 5))
+  graph = with_frozen(Graph.from_edges(:undirected(10), edges), edges[..1])
+  sim.allow_panics(1)
+  expect tasks.isolated(
+    () => shuffle_with_bad_number(graph, bad_at, is_negative)
+  ) fails tasks.StopReport { reason: :panic, .. }
+
+  // It's the package's own panic, and not an index that's out of range.
+  expect runtime.last_stop() is some(stop) and stop.kind == "Panic"
+}
+
+test "a source of numbers may use a port" {
+  var graph = build(:undirected(List.filled(20, 3)))
+  expect graph.shuffle(100, n => Random.below(n)) > 0
 }
