@@ -4,7 +4,7 @@
 pub module
 
 import ./construct
-import ./feasibility
+import ./feasibility { is_true_of, is_true_of_connected }
 import ./graph
 import ./request
 
@@ -24,10 +24,18 @@ pub type DegreeKind = feasibility.DegreeKind
 pub type Shortfall = feasibility.Shortfall
 
 // Returns the rule that these degrees break, or none if some graph has them.
-pub fn check(degrees: Degrees) -> Violation? { feasibility.check(degrees) }
+pub fn check(degrees: Degrees) -> Violation? {
+  claim if result is some(violation) { is_true_of(violation, degrees) }
+
+  feasibility.check(degrees)
+}
 
 // Returns the rule that these degrees break, or none if some connected, undirected graph has them.
-pub fn check_connected(degrees: [Int]) -> Violation? { feasibility.check_connected(degrees) }
+pub fn check_connected(degrees: [Int]) -> Violation? {
+  claim if result is some(violation) { is_true_of_connected(violation, degrees) }
+
+  feasibility.check_connected(degrees)
+}
 
 // Returns a graph with exactly these degrees, or fails with the rule that they break. The same
 // degrees always give the same graph, which is far from a typical one until it's shuffled.
@@ -36,6 +44,9 @@ pub fn build(degrees: Degrees) -> Graph fails Violation uses nothing {
   claim if succeeds { result.degrees == degrees }
   claim if succeeds { result.is_free() }
   claim fails == (check(degrees) is not none)
+  claim if fails violation {
+    check(degrees) == violation and is_true_of(violation, degrees)
+  }
 
   if check(degrees) is some(violation) { fail violation }
   built = Graph.from_edges(shape_of(degrees), construct.edges_for(degrees)) catch bad {
@@ -51,6 +62,10 @@ pub fn build(degrees: Degrees) -> Graph fails Violation uses nothing {
 pub fn build_connected(degrees: [Int]) -> Graph fails Violation uses nothing {
   claim if succeeds { result.degrees is :undirected(list) and list == degrees }
   claim if succeeds { result.is_kept_connected() }
+  claim fails == (check_connected(degrees) is not none)
+  claim if fails violation {
+    check_connected(degrees) == violation and is_true_of_connected(violation, degrees)
+  }
 
   if check_connected(degrees) is some(violation) { fail violation }
   var built = build(:undirected(degrees))

@@ -1,5 +1,7 @@
 // Decides whether any graph has the requested degrees, and if none does, says why.
 
+part meaning, proofs/shortfall
+
 import ./request { Degrees }
 
 // Which of a request's lists a degree is in.
@@ -75,6 +77,8 @@ fn Shortfall.explain(self, inequality: Str, kind: DegreeKind) -> Text {
 
 // Returns none exactly when some graph has these degrees.
 pub fn check(degrees: Degrees) -> Violation? {
+  claim if result is some(violation) { is_true_of(violation, degrees) }
+
   match degrees {
     :undirected(list) => check_undirected(list)
     :directed(outgoing, incoming) => check_directed(outgoing, incoming)
@@ -84,6 +88,8 @@ pub fn check(degrees: Degrees) -> Violation? {
 
 // Returns none exactly when some connected, undirected graph has these degrees.
 pub fn check_connected(degrees: [Int]) -> Violation? {
+  claim if result is some(violation) { is_true_of_connected(violation, degrees) }
+
   if check_undirected(degrees) is some(violation) { return violation }
   if degrees.size > 1 and degrees.find(0) is some(node) { return :isolated(node) }
 
@@ -131,17 +137,48 @@ fn unequal_sums(first: [Int], second: [Int]) -> Violation? {
 // Finds the least k for which the k largest senders have more edges to send than the receivers can
 // take from them. A receiver takes at most one from each sender, and none from itself.
 fn first_shortfall(sends: [Int], receives: [Int], are_same_nodes: Bool) -> Shortfall? {
+  proved require every degree in receives { degree >= 0 }
+  proved require not are_same_nodes or sends.size == receives.size
+  claim if result is some(short) {
+    exceeds(short, sends, room(short.nodes, receives, are_same_nodes))
+  }
+
+  claim if result is some(short) and are_same_nodes and sends == receives {
+    short.available == erdos_gallai_bound(short.nodes, sends)
+  }
+
   // Textbooks break ties by in-degree, but any order of them finds a shortfall (Berger, 2014).
   var senders = List.filled_by(sends.size, node => node)
   senders.sort_by_int(node => -sends[node])
+  prove are_nodes(senders, sends.size)
 
   // `capacity` is the sum of min(degree, k) over the receivers, of which `large` have a degree of
   // at least k. Of those, `large_chosen` are among the k senders, and so take one edge fewer.
   var capacity = 0, large = receives.size, large_chosen = 0, needed = 0
   var by_degree = List.filled(sends.size + 1, 0), chosen_by_degree = List.filled(sends.size + 1, 0)
-  for degree in receives { by_degree[degree] += 1 }
+  for done, degree in receives {
+    invariant every value, count in by_degree { count == receives[..done].count(d => d == value) }
+
+    by_degree[degree] += 1
+  }
 
   for k in 1..=senders.size {
+    spec chosen = senders[..k - 1]
+
+    invariant needed == total_degree(chosen, sends)
+    invariant every j in 0..k {
+      total_degree(senders[..j], sends) <= room(senders[..j], receives, are_same_nodes)
+    }
+
+    invariant large == receives.count(degree => degree >= k - 1)
+    invariant capacity == receives.sum(degree => min(degree, k - 1))
+    invariant large_chosen
+      == chosen.count(node => are_same_nodes and degree_of(receives, node) >= k - 1)
+    invariant every degree in k - 1..chosen_by_degree.size {
+      chosen_by_degree[degree]
+        == chosen.count(node => are_same_nodes and degree_of(receives, node) == degree)
+    }
+
     sender = senders[k - 1]
     needed += sends[sender]
     large -= by_degree[k - 1]
@@ -153,8 +190,20 @@ fn first_shortfall(sends: [Int], receives: [Int], are_same_nodes: Bool) -> Short
     }
 
     available = capacity - large_chosen
+    prove available == room(senders[..k], receives, are_same_nodes) by {
+      room_by_counts(senders[..k], receives, are_same_nodes)
+    }
+
     if needed > available {
-      return Shortfall { nodes: senders[..k].sorted(), needed, available }
+      prove if are_same_nodes and sends == receives {
+        available == erdos_gallai_bound(senders[..k], sends)
+      } by {
+        first_room_is_textbook(senders, sends, k)
+      }
+
+      nodes = senders[..k].sorted()
+      proof order_is_ignored(nodes, senders[..k], sends, receives, are_same_nodes)
+      return Shortfall { nodes, needed, available }
     }
   }
 
