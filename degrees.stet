@@ -26,8 +26,14 @@ pub type Shortfall = feasibility.Shortfall
 // Returns the rule that these degrees break, or none if some graph has them.
 pub fn check(degrees: Degrees) -> Violation? {
   claim if result is some(violation) { is_true_of(violation, degrees) }
+  claim if result is not none { not is_possible(degrees) }
 
-  feasibility.check(degrees)
+  violation = try feasibility.check(degrees)
+  prove every other: Graph { other.degrees != degrees } by {
+    feasibility.no_graph_breaks(other, violation)
+  }
+
+  violation
 }
 
 // Returns the rule that these degrees break, or none if some connected, undirected graph has them.
@@ -43,6 +49,7 @@ pub fn build(degrees: Degrees) -> Graph fails Violation uses nothing {
   // The construction isn't proved. Its answer is checked on every call.
   claim if succeeds { result.degrees == degrees }
   claim if succeeds { result.is_free() }
+  claim succeeds == is_possible(degrees)
   claim fails == (check(degrees) is not none)
   claim if fails violation {
     check(degrees) == violation and is_true_of(violation, degrees)
@@ -79,4 +86,8 @@ fn shape_of(degrees: Degrees) -> Shape {
     :directed(outgoing, _) => :directed(outgoing.size)
     :two_sided(left, right) => :two_sided(left.size, right.size)
   }
+}
+
+spec fn is_possible(degrees: Degrees) -> Bool {
+  any built: Graph { built.degrees == degrees }
 }

@@ -1,7 +1,9 @@
 // Decides whether any graph has the requested degrees, and if none does, says why.
 
-part meaning, proofs/shortfall
+part meaning, proofs/refusals, proofs/shortfall
 
+import ./graph { Edge, Graph, ending_at, starting_at }
+import ./proofs/counting { count_by_node, range_has_all }
 import ./request { Degrees }
 
 // Which of a request's lists a degree is in.

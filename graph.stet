@@ -240,6 +240,13 @@ pub spec fn has_degrees(edges: [Edge], degrees: Degrees) -> Bool {
   }
 }
 
+pub spec fn Graph.edge_list(self) -> List<Edge> {
+  claim result.all_distinct(edge => edge) and has_degrees(result, @degrees)
+  claim every edge in result { is_allowed(@shape, edge) }
+
+  @movable.keys() + @frozen.keys()
+}
+
 // No edge is frozen, and the graph needn't stay connected.
 pub spec fn Graph.is_free(self) -> Bool { @frozen.is_empty() and not @is_kept_connected() }
 
