@@ -12,12 +12,16 @@ pub type Network {
   near: Search = Search {},
   far: Search = Search {},
 }
+  claim every pair: Edge { @links(pair) == @links((pair.1, pair.0)) }
 
 // A breadth-first search, which has visited the neighbors of the first `visited` nodes that it
 // found. `work` is how many neighbors those had.
 type Search { mark: Int = 0, found: List<Int> = [], visited: Int = 0, work: Int = 0 }
 
 pub fn Network.of(node_count: Size, edges: [Edge]) -> Network {
+  claim result.node_count() == node_count
+  claim every pair: Edge { result.links(pair) == joining(edges, pair) }
+
   var network = Network {
     neighbors: List.filled(node_count, List<Int>()),
     marks: List.filled(node_count, 0),
@@ -29,6 +33,8 @@ pub fn Network.of(node_count: Size, edges: [Edge]) -> Network {
 
 // Returns a node that has no path to node 0, if there is one.
 pub fn Network.find_unreachable(edit self) -> Int? {
+  claim @neighbors == old @neighbors
+
   if @neighbors.is_empty() { return none }
 
   @last_mark += 1
@@ -40,6 +46,13 @@ pub fn Network.find_unreachable(edit self) -> Int? {
 // Replaces some edges of a connected network with others that have the same ends. If it would no
 // longer be connected, this leaves its edges as they were, and returns false.
 pub fn Network.try_replace(edit self, removed: [Edge], added: [Edge]) -> Bool {
+  claim @node_count() == (old self).node_count()
+  claim every pair: Edge {
+    @links(pair)
+      == (old self).links(pair)
+        + if result { joining(added, pair) - joining(removed, pair) } else { 0 }
+  }
+
   @unlink(removed)
   @link(added)
 
@@ -58,26 +71,50 @@ pub fn Network.try_replace(edit self, removed: [Edge], added: [Edge]) -> Bool {
 }
 
 fn Network.link(edit self, edges: [Edge]) {
-  for (a, b) in edges {
+  claim @node_count() == (old self).node_count()
+  claim every pair: Edge {
+    @links(pair) == (old self).links(pair) + joining(edges, pair)
+  }
+
+  for done, (a, b) in edges {
+    invariant every pair: Edge {
+      @links(pair) == (old self).links(pair) + joining(edges[..done], pair)
+    }
+
     @neighbors[a].push(b)
     @neighbors[b].push(a)
   }
 }
 
 fn Network.unlink(edit self, edges: [Edge]) {
-  for (a, b) in edges {
+  claim @node_count() == (old self).node_count()
+  claim every pair: Edge {
+    @links(pair) == (old self).links(pair) - joining(edges, pair)
+  }
+
+  for done, (a, b) in edges {
+    invariant every pair: Edge {
+      @links(pair) == (old self).links(pair) - joining(edges[..done], pair)
+    }
+
     remove_neighbor(edit @neighbors[a], b)
     remove_neighbor(edit @neighbors[b], a)
   }
 }
 
 fn remove_neighbor(edit neighbors: List<Int>, node: Int) {
+  claim every other: Int {
+    neighbors.count_of(other) == (old neighbors).count_of(other) - Int(other == node)
+  }
+
   _ = neighbors.swap_remove(neighbors.find(node) else panic("only a graph's own edges are removed"))
 }
 
 // Searches from both nodes, and always advances the search that will have done less. In a
 // well-linked graph they soon meet, and a piece that's cut off costs only twice its own edges.
 fn Network.has_path(edit self, a: Int, b: Int) -> Bool {
+  claim @neighbors == old @neighbors
+
   @last_mark += 2
   @near.start(a, @last_mark - 1, edit @marks)
   @far.start(b, @last_mark, edit @marks)
@@ -116,4 +153,18 @@ fn Search.visit(edit self, neighbors: [Int], edit marks: [Int]) {
       @found.push(node)
     }
   }
+}
+
+// The claims above are written in these terms.
+
+pub spec fn Network.node_count(self) -> Int { @neighbors.size }
+
+// How many times the first node lists the second as a neighbor.
+pub spec fn Network.links(self, pair: Edge) -> Int {
+  if 0 <= pair.0 < @neighbors.size { @neighbors[pair.0].count_of(pair.1) } else { 0 }
+}
+
+// How many of the edges join the two nodes, either way round.
+pub spec fn joining(edges: [Edge], pair: Edge) -> Int {
+  edges.count_of(pair) + edges.count_of((pair.1, pair.0))
 }

@@ -1,8 +1,8 @@
 // A graph without self-loops or repeated edges, whose degrees never change.
 
-part shuffle, swap
+part shuffle, swap, proofs/network
 
-import ./connectivity { Network }
+import ./connectivity { Network, joining }
 import ./request { Degrees }
 
 // The two nodes that an edge joins: (from, to) in a directed graph, and (left, right) in a
@@ -58,6 +58,16 @@ pub type Graph {
   claim every edge in @frozen { is_allowed(@shape, edge) }
   claim describes(@shape, @degrees)
   claim has_degrees(@movable.keys() + @frozen.keys(), @degrees)
+  // The neighbor lists hold exactly the graph's edges, once at each end.
+  claim if @network is some(network) {
+    @shape is :undirected(nodes) and network.node_count() == nodes
+  }
+  claim if @network is some(network) {
+    every pair: Edge {
+      network.links(pair)
+        == Int(@movable.has(@shape.stored_form(pair)) or @frozen.has(@shape.stored_form(pair)))
+    }
+  }
   claim every method { @degrees == old @degrees and @shape == old @shape }
   claim every method except [keep_connected] {
     @is_kept_connected() == (old self).is_kept_connected()
@@ -151,6 +161,7 @@ pub fn Graph.keep_connected(edit self) fails NotConnected {
 
   :undirected(nodes) = @shape else fail :not_undirected
   var network = Network.of(nodes, @movable.keys() + @frozen.keys())
+  proof joined_once(@shape, @movable.keys() + @frozen.keys())
   if network.find_unreachable() is some(node) { fail :no_path(0, node) }
   @network = network
 }

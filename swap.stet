@@ -75,6 +75,11 @@ fn Graph.rewire(edit self, removed: [Edge], added: [Edge]) fails Rejection {
     prove starting_at(removed, edge.0) > 0 and ending_at(removed, edge.1) > 0
   }
 
+  proof if @network is not none {
+    joined_once(@shape, removed)
+    joined_once(@shape, added)
+  }
+
   remove_edges(@shape, edit @movable, removed)
   add_edges(@shape, edit @movable, added)
   prove every node: Int {
