@@ -2,7 +2,7 @@
 
 part shuffle, swap, proofs/network
 
-import ./connectivity { Network, joining }
+import ./connectivity { Network, cut_off_by_links, is_cut_off, joining }
 import ./request { Degrees }
 
 // The two nodes that an edge joins: (from, to) in a directed graph, and (left, right) in a
@@ -68,6 +68,7 @@ pub type Graph {
         == Int(@movable.has(@shape.stored_form(pair)) or @frozen.has(@shape.stored_form(pair)))
     }
   }
+  claim if @network is some(network) { network.is_connected() }
   claim every method { @degrees == old @degrees and @shape == old @shape }
   claim every method except [keep_connected] {
     @is_kept_connected() == (old self).is_kept_connected()
@@ -156,17 +157,33 @@ pub fn Graph.unfreeze(edit self, edge: Edge) fails NoSuchEdge {
 
 // From now on, rejects any swap that would disconnect the graph. It has to be connected already.
 pub fn Graph.keep_connected(edit self) fails NotConnected {
+  claim succeeds == (old self).is_connected()
+  claim if fails :not_undirected { @shape is not :undirected(_) }
+  claim if fails why and why is :no_path(from, to) {
+    @shape is :undirected(nodes)
+      and 0 <= from < nodes
+      and 0 <= to < nodes
+      and any group: List<Int> { @is_cut_off(group) and crosses((from, to), group) }
+  }
+
   claim has_same_edges(self, old self)
   claim if succeeds { @is_kept_connected() } else { identical(self, old self) }
 
   :undirected(nodes) = @shape else fail :not_undirected
   var network = Network.of(nodes, @movable.keys() + @frozen.keys())
   proof joined_once(@shape, @movable.keys() + @frozen.keys())
-  if network.find_unreachable() is some(node) { fail :no_path(0, node) }
+  unreachable = network.find_unreachable()
+  proof network_matches(self, network)
+  if unreachable is some(node) { fail :no_path(0, node) }
   @network = network
 }
 
-pub fn Graph.is_kept_connected(self) -> Bool { @network is not none }
+pub fn Graph.is_kept_connected(self) -> Bool {
+  claim if result { @is_connected() }
+
+  proof if @network is some(network) { network_matches(self, network) }
+  @network is not none
+}
 
 fn move_edge(edge: Edge, edit from: Set<Edge>, edit to: Set<Edge>) {
   if from.swap_remove(edge) { to.add(edge) }
@@ -249,6 +266,25 @@ pub spec fn has_degrees(edges: [Edge], degrees: Degrees) -> Bool {
         and every node, degree in seconds { degree == ending_at(edges, node) }
     }
   }
+}
+
+// The nodes can't be split into two groups that have no edge between them.
+pub spec fn Graph.is_connected(self) -> Bool {
+  @shape is :undirected(nodes) and every group: List<Int> {
+    if @is_cut_off(group) { has_all_or_none(group, nodes) }
+  }
+}
+
+pub spec fn Graph.is_cut_off(self, group: [Int]) -> Bool {
+  every edge: Edge {
+    if @has(edge) { not crosses(edge, group) }
+  }
+}
+
+pub spec fn crosses(edge: Edge, group: [Int]) -> Bool { group.has(edge.0) != group.has(edge.1) }
+
+pub spec fn has_all_or_none(group: [Int], nodes: Int) -> Bool {
+  every node in 0..nodes { group.has(node) == group.has(0) }
 }
 
 pub spec fn Graph.edge_list(self) -> List<Edge> {

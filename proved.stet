@@ -12,5 +12,9 @@ pub fn shuffle_by(edit subject: Graph, attempts: Size, take numbers: List<Int>) 
     if (old subject).is_frozen(edge) { subject.has(edge) and subject.is_frozen(edge) }
   }
 
+  claim if (old subject).is_kept_connected() {
+    subject.is_kept_connected() and subject.is_connected()
+  }
+
   _ = subject.shuffle(attempts, _ => numbers.pop() else fail OutOfNumbers {})
 }

@@ -66,6 +66,7 @@ fn Graph.rewire(edit self, removed: [Edge], added: [Edge]) fails Rejection {
 
   @check_removable(removed)
   @check_addable(added)
+  proof if @network is not none { swap_matches_network(self, removed, added) }
   if edit @network is some(network) and not network.try_replace(removed, added) {
     fail :disconnects
   }
@@ -177,10 +178,24 @@ spec fn Graph.can_add(self, edges: [Edge]) -> Bool {
   }
 }
 
+spec fn Graph.is_connected_after(self, removed: [Edge], added: [Edge]) -> Bool {
+  @shape is :undirected(nodes) and every group: List<Int> {
+    if @is_cut_off_after(group, removed, added) { has_all_or_none(group, nodes) }
+  }
+}
+
+spec fn Graph.is_cut_off_after(self, group: [Int], removed: [Edge], added: [Edge]) -> Bool {
+  every edge: Edge {
+    if is_among(@shape, edge, added) or (@has(edge) and not is_among(@shape, edge, removed)) {
+      not crosses(edge, group)
+    }
+  }
+}
+
 spec fn Graph.is_true_reason(self, why: Rejection, removed: [Edge], added: [Edge]) -> Bool {
   @stops_removal(why, removed)
     or @stops_addition(why, added)
-    or (why is :disconnects and @is_kept_connected())
+    or (why is :disconnects and @is_kept_connected() and not @is_connected_after(removed, added))
 }
 
 spec fn Graph.stops_removal(self, why: Rejection, edges: [Edge]) -> Bool {
@@ -216,7 +231,7 @@ spec fn is_stored_form(shape: Shape, edge: Edge, edges: [Edge]) -> Bool {
   any other in edges { edge == shape.stored_form(other) }
 }
 
-spec fn have_same_ends(some_edges: [Edge], others: [Edge]) -> Bool {
+pub spec fn have_same_ends(some_edges: [Edge], others: [Edge]) -> Bool {
   every node: Int {
     starting_at(some_edges, node) == starting_at(others, node)
       and ending_at(some_edges, node) == ending_at(others, node)

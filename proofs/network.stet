@@ -11,3 +11,31 @@ proof fn joined_once(shape: Shape, edges: [Edge]) {
 
   if not edges.is_empty() { joined_once(shape, edges[..edges.size - 1]) }
 }
+
+proof fn network_matches(graph: Graph, network: Network) {
+  require graph.shape is :undirected(nodes) and network.node_count() == nodes
+  require every pair: Edge { network.links(pair) == Int(graph.has(pair)) }
+  claim every group: List<Int> {
+    graph.is_cut_off(group) == is_cut_off(network.neighbors, group)
+  } by {
+    cut_off_by_links(network, group)
+  }
+
+  claim graph.is_connected() == network.is_connected()
+}
+
+proof fn swap_matches_network(graph: Graph, removed: [Edge], added: [Edge]) {
+  require graph.can_remove(removed), graph.can_add(added)
+  claim if graph.network is some(network) {
+    graph.is_connected_after(removed, added) == network.is_connected_after(removed, added)
+  }
+
+  if graph.network is some(network) {
+    joined_once(graph.shape, removed)
+    joined_once(graph.shape, added)
+    prove every group: List<Int> {
+      graph.is_cut_off_after(group, removed, added)
+        == network.is_cut_off_after(group, removed, added)
+    }
+  }
+}
