@@ -39,8 +39,18 @@ pub fn check(degrees: Degrees) -> Violation? {
 // Returns the rule that these degrees break, or none if some connected, undirected graph has them.
 pub fn check_connected(degrees: [Int]) -> Violation? {
   claim if result is some(violation) { is_true_of_connected(violation, degrees) }
+  claim if result is not none { not can_be_connected(degrees) }
 
-  feasibility.check_connected(degrees)
+  violation = try feasibility.check_connected(degrees)
+  prove every other: Graph {
+    if other.is_connected() and other.degrees is :undirected(list) { list != degrees }
+  } by {
+    if other.degrees is :undirected(own) {
+      feasibility.no_connected_graph_breaks(other, own, violation)
+    }
+  }
+
+  violation
 }
 
 // Returns a graph with exactly these degrees, or fails with the rule that they break. The same
@@ -68,7 +78,8 @@ pub fn build(degrees: Degrees) -> Graph fails Violation uses nothing {
 // connected.
 pub fn build_connected(degrees: [Int]) -> Graph fails Violation uses nothing {
   claim if succeeds { result.degrees is :undirected(list) and list == degrees }
-  claim if succeeds { result.is_kept_connected() }
+  claim if succeeds { result.is_kept_connected() and result.is_connected() }
+  claim succeeds == can_be_connected(degrees)
   claim fails == (check_connected(degrees) is not none)
   claim if fails violation {
     check_connected(degrees) == violation and is_true_of_connected(violation, degrees)
@@ -90,4 +101,10 @@ fn shape_of(degrees: Degrees) -> Shape {
 
 spec fn is_possible(degrees: Degrees) -> Bool {
   any built: Graph { built.degrees == degrees }
+}
+
+spec fn can_be_connected(degrees: [Int]) -> Bool {
+  any built: Graph {
+    built.is_connected() and built.degrees is :undirected(list) and list == degrees
+  }
 }

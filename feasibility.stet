@@ -2,7 +2,7 @@
 
 part meaning, proofs/refusals, proofs/shortfall
 
-import ./graph { Edge, Graph, ending_at, starting_at }
+import ./graph { Edge, Graph, crosses, ending_at, has_all_or_none, starting_at }
 import ./proofs/counting { count_by_node, range_has_all }
 import ./request { Degrees }
 

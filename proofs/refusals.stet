@@ -126,3 +126,49 @@ proof fn room_is_within_textbook(nodes: [Int], list: [Int]) {
 
   sum_over_all(nodes, list.size, _ => nodes.size - 1)
 }
+
+pub proof fn no_connected_graph_breaks(graph: Graph, list: [Int], violation: Violation) {
+  require graph.is_connected(), graph.degrees is :undirected(own) and own == list
+  claim not is_true_of_connected(violation, list)
+
+  edges = graph.edge_list()
+  no_graph_breaks(graph, violation)
+  if violation is :isolated(node) and list.size > 1 and list.get(node) == 0 {
+    prove every edge in edges { edge.0 != node and edge.1 != node }
+    is_whole_if_uncrossed(graph, [node])
+    prove [node].has(0) == [node].has(node) and [node].has(1) == [node].has(0)
+  }
+
+  undirected_as_directed(edges, list)
+  keeps_rules(both_ways(edges), list, list, true)
+  if not list.is_empty() { needs_an_edge_for_each(graph, list.size, [0]) }
+}
+
+// Each node outside a group takes one more edge to join to it.
+proof fn needs_an_edge_for_each(graph: Graph, nodes: Int, group: [Int]) {
+  require graph.is_connected(), graph.shape is :undirected(count) and count == nodes
+  require are_nodes(group, nodes), group.has(0), group.size <= nodes
+  decreases nodes - group.size
+  claim graph.edge_list().count(edge => not (group.has(edge.0) and group.has(edge.1)))
+    >= nodes - group.size
+
+  edges = graph.edge_list()
+  if edges.find_where(edge => crosses(edge, group)) is some(at) {
+    larger = group + [if group.has(edges[at].0) { edges[at].1 } else { edges[at].0 }]
+    pigeonhole_in_range(larger, node => node, 0, nodes)
+    needs_an_edge_for_each(graph, nodes, larger)
+    prove edges.count(edge => not (larger.has(edge.0) and larger.has(edge.1)))
+      < edges.count(edge => not (group.has(edge.0) and group.has(edge.1)))
+  } else {
+    is_whole_if_uncrossed(graph, group)
+    pigeonhole(range_list(0, nodes), node => node, group)
+  }
+}
+
+proof fn is_whole_if_uncrossed(graph: Graph, group: [Int]) {
+  require graph.is_connected(), every edge in graph.edge_list() { not crosses(edge, group) }
+  require graph.shape is :undirected(nodes) and are_nodes(group, nodes) and group.size <= nodes
+  claim graph.shape is :undirected(nodes) and has_all_or_none(group, nodes)
+
+  prove graph.is_cut_off(group)
+}
