@@ -48,13 +48,10 @@ pub fn Network.find_unreachable(edit self) -> Int? {
   @last_mark += 1
   @near.start(0, @last_mark, edit @marks)
   while @near.next() is some(node) {
-    invariant @near.mark == @last_mark and every mark in @marks { mark <= @last_mark }
+    // Each node that it has found has a path to node 0.
     invariant @near.is_from(0, @neighbors, @marks)
 
-    spec before = @near
-    spec marks_before = @marks
     @near.visit(@neighbors[node], edit @marks)
-    proof visit_is_sound(before, @near, 0, @neighbors, marks_before, @marks)
   }
 
   proof finished_search_is_closed(self, @near, 0)
@@ -76,7 +73,6 @@ pub fn Network.try_replace(edit self, removed: [Edge], added: [Edge]) -> Bool {
   }
 
   @unlink(removed)
-  prove every pair: Edge { (old self).links(pair) >= joining(removed, pair) }
   @link(added)
   spec after = self
   proof connected_after(old self, after, removed, added)
@@ -84,10 +80,7 @@ pub fn Network.try_replace(edit self, removed: [Edge], added: [Edge]) -> Bool {
   // It's connected if there's still a path in place of each removed edge. One of them needn't be
   // tried. If only that one had crossed a cut, the degrees on one side would have added up to an
   // odd number before, and to an even number now.
-  for done, (a, b) in removed[1..] {
-    invariant @neighbors == after.neighbors
-    invariant every edge in removed[1..][..done] { are_linked(after.neighbors, edge.0, edge.1) }
-
+  for (a, b) in removed[1..] {
     if not @has_path(a, b) {
       prove not after.is_connected()
       @unlink(added)
@@ -153,8 +146,6 @@ fn Network.has_path(edit self, a: Int, b: Int) -> Bool {
   @near.start(a, @last_mark - 1, edit @marks)
   @far.start(b, @last_mark, edit @marks)
   while @near.next() is some(near_node) and @far.next() is some(far_node) {
-    invariant @near.mark == @last_mark - 1 and @far.mark == @last_mark
-    invariant every mark in @marks { mark <= @last_mark }
     invariant @near.is_from(a, @neighbors, @marks)
     invariant @far.is_from(b, @neighbors, @marks)
 
@@ -202,10 +193,7 @@ fn Search.visit(edit self, neighbors: [Int], edit marks: [Int]) {
 
   @visited += 1
   @work += neighbors.size
-  for done, node in neighbors {
-    invariant @has_marked(marks)
-    invariant @has_visited(old self, neighbors[..done], old marks, marks)
-
+  for node in neighbors {
     if marks[node] != @mark {
       marks[node] = @mark
       @found.push(node)

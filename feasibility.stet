@@ -192,6 +192,13 @@ fn first_shortfall(sends: [Int], receives: [Int], are_same_nodes: Bool) -> Short
     }
 
     available = capacity - large_chosen
+
+    // The totals are now those of the first k senders.
+    prove capacity == receives.sum(degree => min(degree, k))
+
+    // This includes the sender that was just added.
+    prove large_chosen
+      == senders[..k].count(node => are_same_nodes and degree_of(receives, node) >= k)
     prove available == room(senders[..k], receives, are_same_nodes) by {
       room_by_counts(senders[..k], receives, are_same_nodes)
     }

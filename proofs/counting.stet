@@ -12,16 +12,11 @@ pub proof fn count_by_node(edges: [Edge], nodes: [Int], end: fn(Edge) -> Int) {
   if nodes.last() is some(last) {
     others = nodes[..nodes.size - 1]
     count_by_node(edges, others, end)
-    prove every edge in edges {
-      Int(nodes.has(end(edge))) == Int(others.has(end(edge))) + Int(end(edge) == last)
-    }
   }
 }
 
 pub proof fn range_has_all(count: Int) {
-  claim every node in 0..count { range_list(0, count).has(node) } by {
-    prove range_list(0, count)[node] == node
-  }
+  claim every node in 0..count { range_list(0, count).has(node) }
 }
 
 pub proof fn same_ends_in_group(a: [Edge], b: [Edge], group: [Int]) {

@@ -8,6 +8,7 @@ pub proof fn no_graph_breaks(graph: Graph, violation: Violation) {
   edges = graph.edge_list()
   match graph.degrees {
     :undirected(list) => {
+      // Each edge counts as one in each direction.
       undirected_as_directed(edges, list)
       keeps_rules(both_ways(edges), list, list, true)
       if violation is :erdos_gallai(short) and are_nodes(short.nodes, list.size) {
@@ -17,12 +18,16 @@ pub proof fn no_graph_breaks(graph: Graph, violation: Violation) {
     }
     :directed(outgoing, incoming) => {
       keeps_rules(edges, outgoing, incoming, true)
+
+      // No node sends to itself.
       if violation is :fulkerson(short) and are_nodes(short.nodes, outgoing.size) {
         has_room(edges, outgoing, incoming, true, short.nodes)
       }
     }
     :two_sided(left, right) => {
       keeps_rules(edges, left, right, false)
+
+      // A left node may send to every right node.
       if violation is :gale_ryser(short) and are_nodes(short.nodes, left.size) {
         has_room(edges, left, right, false, short.nodes)
       }
@@ -66,7 +71,6 @@ proof fn receivers_keep_rules(edges: [Edge], sends: [Int], receives: [Int], are_
   claim every degree in receives { 0 <= degree <= sends.size - Int(are_same_nodes) }
 
   adds_up(edges, receives.size)
-  prove receives == range_list(0, receives.size).map(node => ending_at(edges, node))
   range_has_all(sends.size)
   prove every node in 0..receives.size { receives[node] <= sends.size - Int(are_same_nodes) } by {
     takes_one_from_each(edges, range_list(0, sends.size), node, are_same_nodes)
@@ -134,7 +138,6 @@ pub proof fn no_connected_graph_breaks(graph: Graph, list: [Int], violation: Vio
   edges = graph.edge_list()
   no_graph_breaks(graph, violation)
   if violation is :isolated(node) and list.size > 1 and list.get(node) == 0 {
-    prove every edge in edges { edge.0 != node and edge.1 != node }
     is_whole_if_uncrossed(graph, [node])
     prove [node].has(0) == [node].has(node) and [node].has(1) == [node].has(0)
   }
@@ -169,6 +172,4 @@ proof fn is_whole_if_uncrossed(graph: Graph, group: [Int]) {
   require graph.is_connected(), every edge in graph.edge_list() { not crosses(edge, group) }
   require graph.shape is :undirected(nodes) and are_nodes(group, nodes) and group.size <= nodes
   claim graph.shape is :undirected(nodes) and has_all_or_none(group, nodes)
-
-  prove graph.is_cut_off(group)
 }

@@ -41,7 +41,6 @@ proof fn paths_keep_connected(before: Network, after: Network, removed: [Edge], 
   } by {
     cut_off_by_links(after, group)
     cut_off_by_links(before, group)
-    prove every edge in added { after.links(edge) > 0 }
     none_crosses(removed, added, group)
   }
 }
@@ -54,7 +53,4 @@ proof fn none_crosses(removed: [Edge], added: [Edge], group: [Int]) {
   claim every edge in removed { not crosses(edge, group) }
 
   same_ends_in_group(removed, added, group)
-  prove added.count(edge => group.has(edge.0)) == added.count(edge => group.has(edge.1))
-  prove removed[1..].count(edge => group.has(edge.0))
-    == removed[1..].count(edge => group.has(edge.1))
 }

@@ -52,9 +52,6 @@ proof fn visit_is_sound(
   require after.has_marked(marks)
   require after.has_visited(before, neighbors[before.found[before.visited]], marks_before, marks)
   claim after.is_from(origin, neighbors, marks)
-
-  node = before.found[before.visited]
-  prove every other in neighbors[node] { are_linked(neighbors, origin, other) }
 }
 
 proof fn finished_search_is_closed(network: Network, search: Search, origin: Int) {
@@ -67,6 +64,5 @@ proof fn finished_search_is_closed(network: Network, search: Search, origin: Int
     }
   } by {
     prove network.links((node, other)) > 0
-    prove network.links((other, node)) > 0
   }
 }

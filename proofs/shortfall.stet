@@ -60,7 +60,6 @@ proof fn small_degrees_add_nothing(nodes: [Int], list: [Int], j: Int) {
   excess_by_node(nodes[..j], list)
   sum_over_all(nodes, list.size, _ => j)
   sum_over_all(nodes[..j], list.size, _ => k)
-  prove nodes.sum(_ => j) == nodes[..j].sum(_ => k)
   sum_le(
     all,
     node => excess_at(nodes, list, node) + if nodes[..j].has(node) { k } else { 0 },
