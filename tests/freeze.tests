@@ -27,6 +27,7 @@ test "only an edge of the graph can be frozen or unfrozen" {
   var graph = Graph.from_edges(:directed(2), [(0, 1)])
   expect graph.freeze((1, 0)) fails NoSuchEdge { edge: (1, 0) }
   expect graph.unfreeze((1, 0)) fails NoSuchEdge { edge: (1, 0) }
+  expect "{NoSuchEdge { edge: (1, 0) }}" == "the graph has no edge (1, 0)"
 }
 
 test "frozen edges are still there after a shuffle" (seed: Int) {

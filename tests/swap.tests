@@ -1,4 +1,4 @@
-import degrees { Edge, Graph, Shape }
+import degrees { Edge, Graph, Rejection, Shape }
 import ./model
 
 test "the way round that an undirected edge is given picks the pairing" {
@@ -25,6 +25,9 @@ test swap_in_path {
   (0, 1), (1, 2)  => "the swap would link node 1 to itself"
   (0, 1), (2, 3)  => "the swap would make edge (2, 1), which the graph already has"
 }
+
+expect "{Rejection.frozen((2, 3))}" == "edge (2, 3) is frozen"
+expect "{Rejection.disconnects}" == "the swap would disconnect the graph"
 
 test "a swap in a small graph is made exactly when it gives another simple graph" {
   shape = each(Shape.undirected(4), :directed(3), :two_sided(2, 3))
