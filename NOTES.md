@@ -15,7 +15,7 @@
 7. A long shuffle favors no graph over another, and depends only on my random numbers.
 
 ## Other rules
-- If a request breaks several rules, it's told the first of these: sizes, ranges, parity or sums, the inequality, an isolated node, too few edges. The inequality is given at the least k that fails, for the k nodes of highest degree, and a tie goes to the lower number.
+- If a request breaks several rules, it's told the first of these: sizes, ranges, parity or sums, the inequality, an isolated node, too few edges. If several nodes are out of range or isolated, it names the lowest, from the first list that has one. The inequality is given at the least k that fails, for the k nodes of highest degree, and a tie goes to the lower number.
 - A violation's message names at most ten nodes. Its `Shortfall` has them all.
 - A graph with no nodes or one node counts as connected.
 - A swap that would give back the same two edges is rejected as repeating an edge.

@@ -74,18 +74,25 @@ On one core, a graph of two million edges takes under half a second to build, or
 Proved, for calls that return:
 - Every graph's edges give each node exactly the degree in `degrees`, and no swap or shuffle changes those, whatever random numbers it's given.
 - No graph has a self-loop, a repeated edge or an edge to an unknown node.
-- `from_edges` accepts exactly the lists that have none of those, and its graph has just the edges given.
+- `from_edges` accepts exactly the lists that have none of those, and its graph has just the edges given. Otherwise it names an edge that has the fault.
+- A list is refused only if no graph fits it, or for the two `_connected` calls, no connected graph. The `Violation` is true of the list, and its numbers are those of the textbook's formula.
+- `build` and `build_connected` fail exactly when `check` and `check_connected` give a `Violation`, and with the same one.
 - A frozen edge stays in the graph through every swap and shuffle.
+- `keep_connected` accepts exactly the undirected graphs that are connected, and such a graph stays connected through every swap and shuffle. Connected means that its nodes can't be split into two groups with no edge between them.
 - A rejected swap changes no edge. One that's made changes just the two edges named.
-- A swap is made exactly when it names two different edges that are there and not frozen, and its new edges are neither self-loops nor there already. The one exception is that a graph that's kept connected may reject it as disconnecting.
+- A swap is made exactly when it names two different edges that are there and not frozen, its new edges are neither self-loops nor there already, and it wouldn't disconnect a graph that's kept connected. Otherwise its `Rejection` gives a true reason, and any edge that it names has that fault.
+
+The compiler also checks that building and shuffling use no clock, file or random numbers of their own.
 
 Checked on every call, with a panic if it's false:
 - A built graph has the degrees that were asked for, and one from `build_connected` is connected.
 - Each of your random numbers is in range.
 
+No proof says that a call returns, or that every list which passes `check` has a graph. If one didn't, `build` would panic, and not give a wrong graph.
+
 Only tested, against a list of all graphs of up to six nodes (four if directed, three by four if two-sided), or a part of that list, and on larger random graphs:
-- A list is refused only if no graph fits it, every other list is built, and each `Violation` is true.
-- The search for a path is right, so that a graph that's kept connected stays so, and no swap is wrongly rejected as disconnecting.
-- A shuffle can reach every graph that meets the conditions, and favors none. That's tested on small graphs alone.
+- Every impossible list is refused, and every other list is built without a panic.
+- Which rule a list is told when it breaks several, and which nodes a `Shortfall` names. The wording of the messages is tested on examples.
+- A shuffle can reach every graph that meets the conditions, and favors none. That's tested on small graphs alone, by sampling and by working out an attempt's exact odds from every possible run of random numbers. The exact odds cover swaps of up to four edges. That longer ones can be made, of up to 40 edges, is tested on one family of two-sided graphs.
 
 test/large.stet builds and shuffles graphs of a million nodes, and prints the times.

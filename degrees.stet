@@ -56,7 +56,8 @@ pub fn check_connected(degrees: [Int]) -> Violation? {
 // Returns a graph with exactly these degrees, or fails with the rule that they break. The same
 // degrees always give the same graph, which is far from a typical one until it's shuffled.
 pub fn build(degrees: Degrees) -> Graph fails Violation uses nothing {
-  // The construction isn't proved. Its answer is checked on every call.
+  // The construction isn't proved. Its answer is checked on every call, so these claims don't rule
+  // out a panic on degrees that `check` accepts.
   claim if succeeds { result.degrees == degrees }
   claim if succeeds { result.is_free() }
   claim succeeds == is_possible(degrees)
@@ -98,6 +99,8 @@ fn shape_of(degrees: Degrees) -> Shape {
     :two_sided(left, right) => :two_sided(left.size, right.size)
   }
 }
+
+// The claims above are written in these terms.
 
 spec fn is_possible(degrees: Degrees) -> Bool {
   any built: Graph { built.degrees == degrees }
