@@ -95,4 +95,4 @@ Only tested, against a list of all graphs of up to six nodes (four if directed, 
 - Which rule a list is told when it breaks several, and which nodes a `Shortfall` names. The wording of the messages is tested on examples.
 - A shuffle can reach every graph that meets the conditions, and favors none. That's tested on small graphs alone, by sampling and by working out an attempt's exact odds from every possible run of random numbers. The exact odds cover swaps of up to four edges. That longer ones can be made, of up to 40 edges, is tested on one family of two-sided graphs.
 
-test/large.stet builds and shuffles graphs of a million nodes, and prints the times.
+test/large.stet builds and shuffles graphs of a million nodes, and prints the times. test/readme.sh runs the example above from another project, and proves that project.

@@ -3,7 +3,7 @@
 part proofs/replace, proofs/search
 
 import ./graph { Edge, crosses, has_all_or_none, have_same_ends }
-import ./proofs/counting { same_ends_in_group }
+import ./proofs/counting { fit_in_ints, same_ends_in_group }
 
 pub type Network {
   pub readonly neighbors: List<List<Int>>,

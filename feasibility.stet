@@ -139,8 +139,7 @@ fn unequal_sums(first: [Int], second: [Int]) -> Violation? {
 // Finds the least k for which the k largest senders have more edges to send than the receivers can
 // take from them. A receiver takes at most one from each sender, and none from itself.
 fn first_shortfall(sends: [Int], receives: [Int], are_same_nodes: Bool) -> Shortfall? {
-  proved require every degree in receives { degree >= 0 }
-  proved require not are_same_nodes or sends.size == receives.size
+  require not are_same_nodes or sends.size == receives.size
   claim if result is some(short) {
     exceeds(short, sends, room(short.nodes, receives, are_same_nodes))
   }
@@ -160,6 +159,7 @@ fn first_shortfall(sends: [Int], receives: [Int], are_same_nodes: Bool) -> Short
   var by_degree = List.filled(sends.size + 1, 0), chosen_by_degree = List.filled(sends.size + 1, 0)
   for done, degree in receives {
     invariant every value, count in by_degree { count == receives[..done].count(d => d == value) }
+    invariant every earlier in receives[..done] { earlier >= 0 }
 
     by_degree[degree] += 1
   }

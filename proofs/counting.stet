@@ -19,8 +19,15 @@ pub proof fn range_has_all(count: Int) {
   claim every node in 0..count { range_list(0, count).has(node) }
 }
 
+// A lemma's numbers have no limit, but an `every` over Int or Edge covers only those of 64 bits.
+pub spec fn fit_in_ints(edges: [Edge]) -> Bool {
+  every edge in edges {
+    Int.min_value() <= edge.0 <= Int.max_value() and Int.min_value() <= edge.1 <= Int.max_value()
+  }
+}
+
 pub proof fn same_ends_in_group(a: [Edge], b: [Edge], group: [Int]) {
-  require have_same_ends(a, b)
+  require have_same_ends(a, b), fit_in_ints(a), fit_in_ints(b)
   claim a.count(edge => group.has(edge.0)) == b.count(edge => group.has(edge.0))
   claim a.count(edge => group.has(edge.1)) == b.count(edge => group.has(edge.1))
 
@@ -28,7 +35,8 @@ pub proof fn same_ends_in_group(a: [Edge], b: [Edge], group: [Int]) {
     a.map(edge => edge.0).count_of(node) == b.map(edge => edge.0).count_of(node)
       and a.map(edge => edge.1).count_of(node) == b.map(edge => edge.1).count_of(node)
   } by {
-    prove starting_at(a, node) == starting_at(b, node) and ending_at(a, node) == ending_at(b, node)
+    count_ends(a, node)
+    count_ends(b, node)
   }
 
   prove is_permutation(a.map(edge => edge.0), b.map(edge => edge.0))
@@ -36,4 +44,9 @@ pub proof fn same_ends_in_group(a: [Edge], b: [Edge], group: [Int]) {
 
   permutation_sum(a.map(edge => edge.0), b.map(edge => edge.0), node => Int(group.has(node)))
   permutation_sum(a.map(edge => edge.1), b.map(edge => edge.1), node => Int(group.has(node)))
+}
+
+proof fn count_ends(edges: [Edge], node: Int) {
+  claim edges.map(edge => edge.0).count_of(node) == starting_at(edges, node)
+  claim edges.map(edge => edge.1).count_of(node) == ending_at(edges, node)
 }

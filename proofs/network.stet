@@ -26,6 +26,7 @@ proof fn network_matches(graph: Graph, network: Network) {
 
 proof fn swap_matches_network(graph: Graph, removed: [Edge], added: [Edge]) {
   require graph.can_remove(removed), graph.can_add(added)
+  require graph.shape is :undirected(_), every edge in removed { edge.0 != edge.1 }
   claim if graph.network is some(network) {
     graph.is_connected_after(removed, added) == network.is_connected_after(removed, added)
   }

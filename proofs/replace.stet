@@ -33,6 +33,7 @@ proof fn paths_keep_connected(before: Network, after: Network, removed: [Edge], 
   require before.is_connected(), is_replacement(before, after, removed, added)
   require every pair: Edge { before.links(pair) >= joining(removed, pair) }
   require have_same_ends(removed, added), removed.size >= 1
+  require fit_in_ints(removed), fit_in_ints(added)
   require every edge in removed[1..] { are_linked(after.neighbors, edge.0, edge.1) }
   claim after.is_connected()
 
@@ -41,6 +42,13 @@ proof fn paths_keep_connected(before: Network, after: Network, removed: [Edge], 
   } by {
     cut_off_by_links(after, group)
     cut_off_by_links(before, group)
+
+    // The new edges are in the network, so none of them leaves the group.
+    prove every edge in added { not crosses(edge, group) } by {
+      prove joining(added, edge) > 0
+      prove after.links(edge) > 0
+    }
+
     none_crosses(removed, added, group)
   }
 }
@@ -48,9 +56,17 @@ proof fn paths_keep_connected(before: Network, after: Network, removed: [Edge], 
 // As many of the removed edges leave the group as enter it, so one can't cross alone.
 proof fn none_crosses(removed: [Edge], added: [Edge], group: [Int]) {
   require have_same_ends(removed, added), removed.size >= 1
+  require fit_in_ints(removed), fit_in_ints(added)
   require every edge in added { not crosses(edge, group) },
     every edge in removed[1..] { not crosses(edge, group) }
   claim every edge in removed { not crosses(edge, group) }
 
   same_ends_in_group(removed, added, group)
+
+  // The two counts are equal for the new edges.
+  prove added.count(edge => group.has(edge.0)) == added.count(edge => group.has(edge.1))
+
+  // They're also equal for all but the first of the removed ones.
+  prove removed[1..].count(edge => group.has(edge.0))
+    == removed[1..].count(edge => group.has(edge.1))
 }
