@@ -44,10 +44,7 @@ proof fn paths_keep_connected(before: Network, after: Network, removed: [Edge], 
     cut_off_by_links(before, group)
 
     // The new edges are in the network, so none of them leaves the group.
-    prove every edge in added { not crosses(edge, group) } by {
-      prove joining(added, edge) > 0
-      prove after.links(edge) > 0
-    }
+    prove every edge in added { not crosses(edge, group) }
 
     none_crosses(removed, added, group)
   }
