@@ -38,6 +38,29 @@ test "the count is of the attempts that changed the graph" {
   }
 }
 
+// Stopping early, or skipping attempts, would favor some graphs even if each attempt is fair.
+test "a shuffle makes every attempt, and counts those that changed the graph" (seed: Int) {
+  var rng = random.new(seed)
+  nodes = rng.between(3, 7)
+  attempts = rng.below(3_000)
+  for shape in [Shape.undirected(nodes), :directed(nodes), :two_sided(nodes, 3)] {
+    edges = model.random_edges(shape, edit rng)
+    share = rng.float()
+    var graph = with_frozen(Graph.from_edges(shape, edges), edges.filter(_ => rng.chance(share)))
+    if shape is :undirected(_) and model.is_connected(nodes, edges) { graph.keep_connected() }
+
+    var stepped = copy graph, same_rng = copy rng, changes = 0
+    for _ in 0..attempts {
+      before = stepped.edges()
+      _ = stepped.shuffle(1, n => same_rng.below(n))
+      changes += Int(stepped.edges() != before)
+    }
+
+    expect graph.shuffle(attempts, n => rng.below(n)) == changes
+    expect graph.edges() == stepped.edges() and rng.float() == same_rng.float()
+  }
+}
+
 test "a graph that's the only one with its degrees is left as it is" {
   graph = build(:undirected(each([], [0, 0], [1, 1], [3, 1, 1, 1], [3, 3, 3, 3])))
   expect shuffled(graph, 100, 1) == graph.edges()
@@ -49,6 +72,18 @@ test "a source of numbers may fail, and the swaps before that stay made" {
   var graph = Graph.from_edges(:two_sided(2, 2), [(0, 0), (1, 1)]), numbers: List<Int> = [0, 0, 1]
   expect graph.shuffle(5, _ => numbers.pop() else fail OutOfNumbers {}) fails OutOfNumbers {}
   expect graph.edges() == [(0, 1), (1, 0)]
+}
+
+test "a failure is passed on, wherever a number is asked for" {
+  // These are enough numbers for several short and long swaps.
+  var left = each(0..80), rng = random.new(1)
+  edges = List.filled_by(5, n => (n, n + 5))
+  var graph = with_frozen(Graph.from_edges(:undirected(10), edges), edges[..1])
+  expect graph.shuffle(100, n => {
+    left -= 1
+    if left == -1 { fail OutOfNumbers {} }
+    rng.below(n)
+  }) fails OutOfNumbers {}
 }
 
 test "a shuffle of fewer than two movable edges asks for no numbers" {
