@@ -119,19 +119,75 @@ test "a long swap turns undirected edges round" {
   expect_no_bias(graphs)
 }
 
-// An attempt has too many runs to try them all here, so this gives it the one that moves every
-// edge. The graph has no other way to change.
+test "a long swap gets past a single frozen edge in a directed graph" {
+  graphs = all_like(:directed(4), [(0, 1), (1, 2), (2, 3)], [(0, 3)])
+  expect graphs.size == 2
+  expect_no_bias(graphs)
+}
+
+// An attempt has too many runs to try them all in the tests below, so they give it these numbers.
+fn expect_one_swap(edit graph: Graph, numbers: [Int]) {
+  var left = numbers.reversed()
+  made = graph.shuffle(1, limit => {
+    number = left.pop() else panic("it asked for too many numbers")
+    expect number < limit
+    number
+  })
+
+  expect made == 1 and left.is_empty()
+}
+
+// The graph has no other way to change than to move every edge.
 test "a long swap can move any number of edges" {
-  nodes = each(3..=40)
-  frozen = List.filled_by(nodes - 2, n => n + 2).flat_map(shift => diagonal(nodes, shift))
-  start = Graph.from_edges(:two_sided(nodes, nodes), diagonal(nodes, 0) + frozen)
+  count = each(3..=40)
+  (shape, is_kept_connected) = each(
+    (Shape.two_sided(count, count), false),
+    (Shape.directed(2 * count), false),
+    (Shape.undirected(2 * count), false),
+    (Shape.undirected(2 * count), true),
+  )
+
+  offset = if shape is :two_sided(_, _) { 0 } else { count }
+  before = diagonal(count, 0).map(((a, b)) => (a, b + offset))
+  after = diagonal(count, 1).map(((a, b)) => (a, b + offset))
+  frozen = model.possible_edges(shape).filter(edge => not before.has(edge) and not after.has(edge))
 
   // Freezing the last edge first leaves the movable ones in the order that they were given.
-  var graph = with_frozen(start, frozen.reversed())
-  choose_longest = List.filled(nodes - 2, 0)
-  pick_each_edge = List.filled_by(nodes, n => n)
-  trade_with_previous = List.filled_by(nodes - 1, n => n)
-  var numbers = (choose_longest + pick_each_edge + trade_with_previous).reversed()
-  expect graph.shuffle(1, _ => numbers.pop() else panic("it asked for too many numbers")) == 1
-  expect graph.edges() == (diagonal(nodes, 1) + frozen).sorted() and numbers.is_empty()
+  var graph = with_frozen(Graph.from_edges(shape, before + frozen), frozen.reversed())
+  if is_kept_connected { graph.keep_connected() }
+
+  choose_longest = List.filled(count - 2, 0)
+  pick_each_edge = List.filled_by(count, n => n).flat_map(n => pick(shape, n))
+  trade_with_previous = List.filled_by(count - 1, n => n)
+  expect_one_swap(edit graph, choose_longest + pick_each_edge + trade_with_previous)
+  expect graph.edges() == (after + frozen).sorted()
+}
+
+// The numbers that pick the movable edge at this position, with its ends as they're listed.
+fn pick(shape: Shape, position: Int) -> List<Int> {
+  if shape is :undirected(_) { [position, 0] } else { [position] }
+}
+
+test "a short swap can pick any edge of a large graph" {
+  shape = each(Shape.undirected(2_000), :directed(2_000), :two_sided(2_000, 2_000))
+  edges = List.filled_by(1_000, n => (n, n + 1_000))
+  start = Graph.from_edges(shape, edges)
+  for at, (a, b) in edges {
+    other = edges.size - 1 - at
+    (c, d) = edges[other]
+    var graph = copy start
+    expect_one_swap(edit graph, pick(shape, at) + pick(shape, other))
+    expect graph.has((a, d)) and graph.has((c, b))
+  }
+}
+
+test "any triangle of a large graph can be turned round" {
+  edges = List.filled_by(900, n => (n, n - n % 3 + (n + 1) % 3))
+  start = Graph.from_edges(:directed(900), edges)
+  for (a, b) in edges {
+    // The edge that leaves a node is at that node's position.
+    var graph = copy start
+    expect_one_swap(edit graph, [a, b])
+    expect graph.has((b, a)) and not graph.has((a, b))
+  }
 }
