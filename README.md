@@ -76,6 +76,7 @@ Proved, for calls that return:
 - No graph has a self-loop, a repeated edge or an edge to an unknown node.
 - `from_edges` accepts exactly the lists that have none of those, and its graph has just the edges given. Otherwise it names an edge that has the fault.
 - A list is refused only if no graph fits it, or for the two `_connected` calls, no connected graph. The `Violation` is true of the list, and its numbers are those of the textbook's formula.
+- A list passes only if it meets the textbook's conditions: the sizes, the ranges, the parity or sums, and the inequality at every k. For the two `_connected` calls, it also has enough edges and no isolated node.
 - `build` and `build_connected` fail exactly when `check` and `check_connected` give a `Violation`, and with the same one.
 - A frozen edge stays in the graph through every swap and shuffle.
 - `keep_connected` accepts exactly the undirected graphs that are connected, and such a graph stays connected through every swap and shuffle. Connected means that its nodes can't be split into two groups with no edge between them.
@@ -88,7 +89,7 @@ Checked on every call, with a panic if it's false:
 - A built graph has the degrees that were asked for, and one from `build_connected` is connected.
 - Each of your random numbers is in range.
 
-No proof says that a call returns, or that every list which passes `check` has a graph. If one didn't, `build` would panic, and not give a wrong graph.
+No proof says that a call returns. That those conditions are enough for a graph to exist is a known theorem, which isn't proved here, and nor is the construction. If either were wrong, `build` would panic, and not give a wrong graph.
 
 Only tested, against a list of all graphs of up to six nodes (four if directed, three by four if two-sided), or a part of that list, and on larger random graphs:
 - Every impossible list is refused, and every other list is built without a panic.

@@ -27,6 +27,7 @@ pub type Shortfall = feasibility.Shortfall
 pub fn check(degrees: Degrees) -> Violation? {
   claim if result is some(violation) { is_true_of(violation, degrees) }
   claim if result is not none { not is_possible(degrees) }
+  claim if result is none { feasibility.meets_conditions(degrees) }
 
   violation = try feasibility.check(degrees)
   prove every other: Graph { other.degrees != degrees } by {
@@ -40,6 +41,7 @@ pub fn check(degrees: Degrees) -> Violation? {
 pub fn check_connected(degrees: [Int]) -> Violation? {
   claim if result is some(violation) { is_true_of_connected(violation, degrees) }
   claim if result is not none { not can_be_connected(degrees) }
+  claim if result is none { feasibility.meets_connected_conditions(degrees) }
 
   violation = try feasibility.check_connected(degrees)
   prove every other: Graph {

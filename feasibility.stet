@@ -80,6 +80,7 @@ fn Shortfall.explain(self, inequality: Str, kind: DegreeKind) -> Text {
 // Returns none exactly when some graph has these degrees.
 pub fn check(degrees: Degrees) -> Violation? {
   claim if result is some(violation) { is_true_of(violation, degrees) }
+  claim if result is none { meets_conditions(degrees) }
 
   match degrees {
     :undirected(list) => check_undirected(list)
@@ -91,6 +92,7 @@ pub fn check(degrees: Degrees) -> Violation? {
 // Returns none exactly when some connected, undirected graph has these degrees.
 pub fn check_connected(degrees: [Int]) -> Violation? {
   claim if result is some(violation) { is_true_of_connected(violation, degrees) }
+  claim if result is none { meets_connected_conditions(degrees) }
 
   if check_undirected(degrees) is some(violation) { return violation }
   if degrees.size > 1 and degrees.find(0) is some(node) { return :isolated(node) }
@@ -148,10 +150,15 @@ fn first_shortfall(sends: [Int], receives: [Int], are_same_nodes: Bool) -> Short
     short.available == erdos_gallai_bound(short.nodes, sends)
   }
 
+  claim if result is none and are_counts(sends) {
+    any ranked: List<Int> { fits_at_every_k(ranked, sends, receives, are_same_nodes) }
+  }
+
   // Textbooks break ties by in-degree, but any order of them finds a shortfall (Berger, 2014).
   var senders = List.filled_by(sends.size, node => node)
   senders.sort_by_int(node => -sends[node])
   prove are_nodes(senders, sends.size)
+  prove if are_counts(sends) { is_ranking(senders, sends) }
 
   // `capacity` is the sum of min(degree, k) over the receivers, of which `large` have a degree of
   // at least k. Of those, `large_chosen` are among the k senders, and so take one edge fewer.
@@ -216,5 +223,6 @@ fn first_shortfall(sends: [Int], receives: [Int], are_same_nodes: Bool) -> Short
     }
   }
 
+  prove if are_counts(sends) { fits_at_every_k(senders, sends, receives, are_same_nodes) }
   none
 }

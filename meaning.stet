@@ -1,4 +1,5 @@
-// What each Violation says about a request, by the textbook's formulas. Only claims use these.
+// What each Violation says about a request, and what it means to have none, by the textbook's
+// formulas. Only claims use these.
 
 part of feasibility
 
@@ -39,6 +40,53 @@ pub spec fn is_true_of_connected(violation: Violation, list: [Int]) -> Bool {
   }
 }
 
+// The conditions that are known to be enough for a graph to exist.
+pub spec fn meets_conditions(request: Degrees) -> Bool {
+  match request {
+    :undirected(list) => meets_undirected_conditions(list)
+    :directed(outgoing, incoming) => {
+      outgoing.size == incoming.size and can_deliver(outgoing, incoming, true)
+    }
+    :two_sided(left, right) => can_deliver(left, right, false)
+  }
+}
+
+pub spec fn meets_connected_conditions(list: [Int]) -> Bool {
+  meets_undirected_conditions(list)
+    and (list.size <= 1 or not list.has(0))
+    and list.sum() >= 2 * (list.size - 1)
+}
+
+// This bound is never above Erdős and Gallai's, as room_is_within_textbook shows.
+spec fn meets_undirected_conditions(list: [Int]) -> Bool {
+  list.sum() % 2 == 0 and can_deliver(list, list, true)
+}
+
+spec fn can_deliver(sends: [Int], receives: [Int], are_same_nodes: Bool) -> Bool {
+  (every degree in sends { 0 <= degree <= receives.size - Int(are_same_nodes) })
+    and (every degree in receives { 0 <= degree <= sends.size - Int(are_same_nodes) })
+    and sends.sum() == receives.sum()
+    and any ranked: List<Int> { fits_at_every_k(ranked, sends, receives, are_same_nodes) }
+}
+
+spec fn fits_at_every_k(
+  ranked: [Int],
+  sends: [Int],
+  receives: [Int],
+  are_same_nodes: Bool,
+) -> Bool {
+  is_ranking(ranked, sends) and every k in 0..=ranked.size {
+    total_degree(ranked[..k], sends) <= room(ranked[..k], receives, are_same_nodes)
+  }
+}
+
+// It has all the list's nodes, from the highest degree down.
+spec fn is_ranking(ranked: [Int], list: [Int]) -> Bool {
+  are_nodes(ranked, list.size)
+    and ranked.size == list.size
+    and every i in 1..ranked.size { degree_of(list, ranked[i - 1]) >= degree_of(list, ranked[i]) }
+}
+
 spec fn is_out_of_range(bad: OutOfRange, request: Degrees) -> Bool {
   match request {
     :undirected(list) => is_bad_degree(bad, :undirected, list, list.size - 1)
@@ -65,6 +113,10 @@ spec fn exceeds(short: Shortfall, list: [Int], bound: Int) -> Bool {
     and short.needed == total_degree(short.nodes, list)
     and short.available == bound
     and short.needed > bound
+}
+
+spec fn are_counts(list: [Int]) -> Bool {
+  every degree in list { degree >= 0 }
 }
 
 spec fn are_nodes(nodes: [Int], count: Int) -> Bool {

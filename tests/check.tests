@@ -33,6 +33,16 @@ test "a message names all of ten nodes" {
   expect message(request).contains("k = 10: nodes 0, 1, 2, 3, 4, 5, 6, 7, 8, 9 need")
 }
 
+test "a list is refused though its inequality fails only at a large k" {
+  // A thousand nodes each need a link to one of the last two, which have room for only 998.
+  list = List.filled(1_000, 1_000) + [499, 499]
+  short = Shortfall { nodes: List.filled_by(999, n => n), needed: 999_000, available: 998_999 }
+  expect check(:undirected(list)) == :erdos_gallai(short)
+  expect check(:directed(list, list)) == :fulkerson(short)
+  expect check(:two_sided(List.filled(999, 2) + [0], [1_000, 998]))
+    == :gale_ryser(Shortfall { ..short, needed: 1_998, available: 1_997 })
+}
+
 test "a degree too large to add up is refused" {
   huge = Int.max_value()
   expect check(:undirected([huge, huge])) is some(:out_of_range(_))
