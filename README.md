@@ -92,7 +92,7 @@ Checked on every call, with a panic if it's false:
 No proof says that a call returns. That those conditions are enough for a graph to exist is a known theorem, which isn't proved here, and nor is the construction. If either were wrong, `build` would panic, and not give a wrong graph.
 
 Only tested, against a list of all graphs of up to six nodes (four if directed, three by four if two-sided), or a part of that list, and on larger random graphs:
-- Every impossible list is refused, and every other list is built without a panic.
+- Every impossible list is refused, and every other list is built without a panic. For undirected graphs of up to ten nodes, the number of lists that are built is also checked against the known counts.
 - Which rule a list is told when it breaks several, and which nodes a `Shortfall` names. The wording of the messages is tested on examples.
 - A shuffle can reach every graph that meets the conditions, and favors none. That's tested on small graphs alone, by sampling and by working out an attempt's exact odds from every possible run of random numbers. The exact odds cover swaps of up to four edges. That longer ones can be made, of up to 40 edges, is tested on one family of two-sided graphs.
 
