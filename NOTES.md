@@ -1,6 +1,8 @@
 # Notes
 
 ## Open questions about the spec
+- **Must a shuffle be fair after the usual number of attempts, or only in the long run?** It's taken to mean the long run. Where only a triangle or a long swap can make a change, 100 attempts for each edge can leave samples badly biased, with no sign of it (README.md, "How long to shuffle"). The alternative is to pick those swaps by following neighbors, which would find them much sooner. It needs neighbor lists in every kind of graph, and would change what each seed gives.
+- **How large a sparse graph has to be kept connected?** The spec gives no sizes. Each swap is checked by a search, so shuffling a ring or a tree of 40,000 nodes takes minutes. The alternative is a structure that tracks connectivity as edges change, which would need new proofs.
 - **May a shuffle do more than swap two edges?** The spec says "swapping edge ends". Swaps of two edges can't turn a directed triangle round, and can't always get past frozen edges, so some graphs would never come up and a comparison would be biased. So a shuffle also exchanges ends among three or more edges in those two cases.
 - **Is "kept connected" about building or shuffling?** It's taken to mean both.
 - **Is an edge from a to b repeated by one from b to a?** In a directed graph it isn't, so both may be there.

@@ -65,9 +65,13 @@ A `Violation` prints as a sentence, and also holds the numbers. It's a degree th
 
 In the long run, every graph that meets your conditions is equally likely. So that all of them can be reached, a shuffle also turns directed triangles round and, while any edge is frozen, sometimes exchanges ends among three or more edges.
 
-No number of attempts is known to be enough for every graph. It's usual to make 10 to 100 for each edge. Dense graphs and many frozen edges need more, and a change that only one particular long swap can make is very rare in a large graph. So look at how many swaps were made, and check that your statistic has settled. Fix the number of attempts before you sample, since stopping after a number of *successful* swaps is biased.
+No number of attempts is known to be enough for every graph. It's usual to make 10 to 100 for each edge. Dense graphs and many frozen edges need more. So look at how many swaps were made, and check that your statistic has settled. Fix the number of attempts before you sample, since stopping after a number of *successful* swaps is biased.
 
-On one core, a graph of two million edges takes under half a second to build, or two seconds if it's directed, and about 0.5 µs for each attempt. Staying connected takes a search for each swap: about 8 µs with 100,000 well-linked nodes. In a ring or a tree, that search can cover the whole graph, and takes 100 µs for a ring of 10,000.
+Those checks can miss a change that swaps of two edges can't make. It may stay unmade while other swaps succeed, and your samples then lean toward the graph that you began with. With m movable edges:
+- Turning one particular directed triangle takes about m²/3 attempts. In one graph of 5,000 edges, 100 attempts for each edge turned its triangle in 5% of samples, where half would be fair, though most attempts made a swap.
+- One particular exchange of k edges, past frozen ones, takes at least mᵏ attempts. That matters in small graphs too. With six nodes on each side and 24 of 30 edges frozen, the only possible change can take 1.5 million.
+
+On one core, a graph of two million edges takes under half a second to build, or two seconds if it's directed, and about 0.5 µs for each attempt. Staying connected takes a search for each swap: about 8 µs with 100,000 well-linked nodes. In a ring or a tree, that search can cover the whole graph, so a shuffle's time grows with the square of the size, or a little faster. Ten attempts for each edge take 11 seconds for a ring of 10,000, and five minutes for one of 40,000. A swap at a hub also takes time in proportion to the hub's degree. Memory is used for every node, even one with no edge, so number them without large gaps.
 
 ## What's proved and what's tested
 
@@ -94,6 +98,7 @@ No proof says that a call returns. That those conditions are enough for a graph 
 Only tested, against a list of all graphs of up to six nodes (four if directed, three by four if two-sided), or a part of that list, and on larger random graphs:
 - Every impossible list is refused, and every other list is built without a panic. For undirected graphs of up to ten nodes, the number of lists that are built is also checked against the known counts.
 - Which rule a list is told when it breaks several, and which nodes a `Shortfall` names. The wording of the messages is tested on examples.
-- A shuffle can reach every graph that meets the conditions, and favors none. That's tested on small graphs alone, by sampling and by working out an attempt's exact odds from every possible run of random numbers. The exact odds cover swaps of up to four edges. That longer ones can be made, of up to 40 edges, is tested on one family of two-sided graphs.
+- A shuffle can reach every graph that meets the conditions, and favors none. That's tested on small graphs alone, by sampling and by working out an attempt's exact odds from every possible run of random numbers. The exact odds cover swaps of up to four edges. That longer ones can be made, of up to 40 edges, is tested on one family of graphs of each kind, and that any edge or triangle can be picked, on graphs of about 1,000 edges.
+- A shuffle makes every attempt, counts the ones that changed the graph, and passes on a failure of your random numbers.
 
 test/large.stet builds and shuffles graphs of a million nodes, and prints the times. test/readme.sh runs the example above from another project, and proves that project.
