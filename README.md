@@ -69,7 +69,7 @@ No number of attempts is known to be enough for every graph. It's usual to make 
 
 Those checks can miss a change that swaps of two edges can't make. It may stay unmade while other swaps succeed, and your samples then lean toward the graph that you began with. With m movable edges:
 - Turning one particular directed triangle takes about m²/3 attempts. In one graph of 5,000 edges, 100 attempts for each edge turned its triangle in 5% of samples, where half would be fair, though most attempts made a swap.
-- One particular exchange of k edges, past frozen ones, takes at least mᵏ attempts. That matters in small graphs too. With six nodes on each side and 24 of 30 edges frozen, the only possible change can take 1.5 million.
+- One particular exchange of k edges, past frozen ones, can take mᵏ attempts or more. That matters in small graphs too. With six nodes on each side and 24 of 30 edges frozen, the only possible change can take 1.5 million.
 
 On one core, a graph of two million edges takes under half a second to build, or two seconds if it's directed, and about 0.5 µs for each attempt. Staying connected takes a search for each swap: about 8 µs with 100,000 well-linked nodes. In a ring or a tree, that search can cover the whole graph, so a shuffle's time grows with the square of the size, or a little faster. Ten attempts for each edge take 11 seconds for a ring of 10,000, and five minutes for one of 40,000. A swap at a hub also takes time in proportion to the hub's degree. Memory is used for every node, even one with no edge, so number them without large gaps.
 
