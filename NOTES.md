@@ -1,11 +1,7 @@
 # Notes
 
 ## Open questions about the spec
-- **Must a shuffle be fair after the usual number of attempts, or only in the long run?** It's taken to mean the long run. Where only a triangle or a long swap can make a change, 100 attempts for each edge can leave samples badly biased, with no sign of it (README.md, "How long to shuffle"). The alternative is to pick those swaps by following neighbors, which would find them much sooner. It needs neighbor lists in every kind of graph, and would change what each seed gives.
-- **How large a sparse graph has to be kept connected?** The spec gives no sizes. Each swap is checked by a search, so shuffling a ring or a tree of 40,000 nodes takes minutes. The alternative is a structure that tracks connectivity as edges change, which would need new proofs.
-- **May a shuffle do more than swap two edges?** The spec says "swapping edge ends". Swaps of two edges can't turn a directed triangle round, and can't always get past frozen edges, so some graphs would never come up and a comparison would be biased. So a shuffle also exchanges ends among three or more edges in those two cases.
-- **Is "kept connected" about building or shuffling?** It's taken to mean both.
-- **Is an edge from a to b repeated by one from b to a?** In a directed graph it isn't, so both may be there.
+None.
 
 ## Rules that must always hold
 1. Every node has exactly the degree that I asked for, however much the graph is shuffled.
@@ -15,8 +11,14 @@
 5. An edge that I froze stays where it is.
 6. A graph that I asked to keep connected stays connected.
 7. A long shuffle favors no graph over another, and depends only on my random numbers.
+8. A p-value never overstates surprise, however short the shuffles. If my graph is itself a fair draw from those that meet its conditions, a p-value is x or less with a chance of at most x.
+9. Every sample in a comparison meets all my graph's conditions, and my graph is left as it was, even after a failure.
 
 ## Other rules
+- A shuffle has to be fair only in the long run, and staying connected has no promised speed.
+- A shuffle may exchange ends among more than two edges.
+- "Kept connected" covers building as well as shuffling.
+- In a directed graph, an edge from a to b and one from b to a are distinct, so both may be there.
 - If a request breaks several rules, it's told the first of these: sizes, ranges, parity or sums, the inequality, an isolated node, too few edges. If several nodes are out of range or isolated, it names the lowest, from the first list that has one. The inequality is given at the least k that fails, for the k nodes of highest degree, and a tie goes to the lower number.
 - A violation's message names at most ten nodes. Its `Shortfall` has them all.
 - A graph with no nodes or one node counts as connected.
@@ -25,3 +27,10 @@
 - A graph that's kept connected can't stop being so. For a free one, use `build`, or give its edges to `from_edges`.
 - The same calls with the same random numbers give the same graph. The order in which edges were given or frozen is part of that.
 - A shuffle of fewer than two movable edges asks for no random numbers. If the caller's source of them fails, the failure is passed on, and the swaps so far stay made.
+- A comparison measures the given graph, draws its place, and then measures the samples before it, nearest first, and those after it. It stops at the first failure.
+- A comparison that has several faults is told the first of these: too few samples, no names, a repeated name. Names are compared exactly. A wrong count of numbers is told before one that isn't finite, and of several such numbers, the first is named.
+- A comparison's attempts are N times those of one shuffle, even if fewer than two edges can move. Shuffles of no attempts are allowed.
+- In the correlation, the two samples on either side of the given graph count as successive.
+- The warning that no swap was made comes first, and the others follow in the order of the names.
+- The table rounds p-values up, to four significant digits, so that a printed one doesn't overstate surprise either. Other numbers are rounded to the nearest, and keep their whole part and at least four significant digits. The observed value and the mean keep at least as many places as the deviation.
+- A deviation or a z-score that's too large for an F64 is infinite.
