@@ -3,7 +3,7 @@ import random
 import runtime
 import sim
 import tasks
-import ./helpers { with_frozen }
+import ./helpers { diagonal, with_frozen }
 import ./model
 
 fn shuffled(take graph: Graph, attempts: Size, seed: Int) -> List<Edge> {
@@ -59,6 +59,47 @@ test "a shuffle makes every attempt, and counts those that changed the graph" (s
     expect graph.shuffle(attempts, n => rng.below(n)) == changes
     expect graph.edges() == stepped.edges() and rng.float() == same_rng.float()
   }
+}
+
+fn numbers_asked_for(take graph: Graph, attempts: Size) -> Int {
+  var rng = random.new(1), asked = 0
+  _ = graph.shuffle(attempts, n => {
+    asked += 1
+    rng.below(n)
+  })
+
+  asked
+}
+
+// Trying again after a rejection would favor the graphs that allow the most swaps.
+test "a shuffle of a star, whose swaps are all rejected, tries none again" {
+  star = Graph.from_edges(:undirected(31), List.filled_by(30, n => (0, n + 1)))
+  expect numbers_asked_for(star, 10) == 40
+}
+
+test "a shuffle tries no rejected swap again, in a large graph of any kind" {
+  // Swaps in these make self-loops and repeated edges, and in the ring they also disconnect it.
+  nodes = each(30, 300)
+  var ring = Graph.from_edges(:undirected(nodes), diagonal(nodes, 1))
+  ring.keep_connected()
+  edges = List.filled_by(10, n => n + 1).flat_map(shift => diagonal(nodes, shift))
+
+  // An attempt picks two edges, and a way round for each if they're undirected.
+  expect numbers_asked_for(ring, 1_000) == 4_000
+  expect numbers_asked_for(Graph.from_edges(:undirected(nodes), edges), 1_000) == 4_000
+  expect numbers_asked_for(Graph.from_edges(:directed(nodes), edges), 1_000) == 2_000
+  expect numbers_asked_for(Graph.from_edges(:two_sided(nodes, nodes), edges), 1_000) == 2_000
+}
+
+test "a shuffle tries no rejected swap again, short or long, while an edge is frozen" {
+  edges = List.filled_by(each(30, 300), n => (0, n + 1))
+  var star = with_frozen(Graph.from_edges(:directed(edges.size + 1), edges), edges[..1])
+
+  // These choose a short swap and its two edges, or a long swap, its length, its three edges and
+  // how to deal their ends.
+  var left: List<Int> = each([1, 5, 6].reversed(), [0, 1, 5, 6, 7, 0, 1].reversed())
+  expect star.shuffle(1, _ => left.pop() else fail OutOfNumbers {}) == 0
+  expect left.is_empty()
 }
 
 test "a graph that's the only one with its degrees is left as it is" {
