@@ -1,11 +1,12 @@
 // Builds graphs in which each node has a requested number of links, explains impossible requests,
-// and rewires graphs without changing those numbers.
+// rewires graphs without changing those numbers, and compares a graph with rewired ones.
 
 pub module
 
 import ./construct
 import ./feasibility { is_true_of, is_true_of_connected }
 import ./graph
+import ./report
 import ./request
 
 pub type Degrees = request.Degrees
@@ -17,6 +18,10 @@ pub type BadEdge = graph.BadEdge
 pub type NoSuchEdge = graph.NoSuchEdge
 pub type NotConnected = graph.NotConnected
 pub type Rejection = graph.Rejection
+
+pub type Comparison = report.Comparison
+pub type Statistic = report.Statistic
+pub type BadComparison = graph.BadComparison
 
 pub type Violation = feasibility.Violation
 pub type OutOfRange = feasibility.OutOfRange

@@ -1,8 +1,9 @@
 // A graph without self-loops or repeated edges, whose degrees never change.
 
-part shuffle, swap, proofs/network
+part compare, shuffle, swap, proofs/network
 
 import ./connectivity { Network, cut_off_by_links, is_cut_off, joining }
+import ./report { Comparison }
 import ./request { Degrees }
 
 // The two nodes that an edge joins: (from, to) in a directed graph, and (left, right) in a

@@ -3,7 +3,7 @@ import random
 import runtime
 import sim
 import tasks
-import ./helpers { diagonal, with_frozen }
+import ./helpers { diagonal, star, with_frozen }
 import ./model
 
 fn shuffled(take graph: Graph, attempts: Size, seed: Int) -> List<Edge> {
@@ -73,8 +73,7 @@ fn numbers_asked_for(take graph: Graph, attempts: Size) -> Int {
 
 // Trying again after a rejection would favor the graphs that allow the most swaps.
 test "a shuffle of a star, whose swaps are all rejected, tries none again" {
-  star = Graph.from_edges(:undirected(31), List.filled_by(30, n => (0, n + 1)))
-  expect numbers_asked_for(star, 10) == 40
+  expect numbers_asked_for(star(30), 10) == 40
 }
 
 test "a shuffle tries no rejected swap again, in a large graph of any kind" {
@@ -93,12 +92,12 @@ test "a shuffle tries no rejected swap again, in a large graph of any kind" {
 
 test "a shuffle tries no rejected swap again, short or long, while an edge is frozen" {
   edges = List.filled_by(each(30, 300), n => (0, n + 1))
-  var star = with_frozen(Graph.from_edges(:directed(edges.size + 1), edges), edges[..1])
+  var graph = with_frozen(Graph.from_edges(:directed(edges.size + 1), edges), edges[..1])
 
   // These choose a short swap and its two edges, or a long swap, its length, its three edges and
   // how to deal their ends.
   var left: List<Int> = each([1, 5, 6].reversed(), [0, 1, 5, 6, 7, 0, 1].reversed())
-  expect star.shuffle(1, _ => left.pop() else fail OutOfNumbers {}) == 0
+  expect graph.shuffle(1, _ => left.pop() else fail OutOfNumbers {}) == 0
   expect left.is_empty()
 }
 

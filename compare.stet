@@ -1,0 +1,96 @@
+// Compares a graph with shuffled ones, by Besag and Clifford's serial test.
+//
+// A shuffle is as likely to lead from one graph to another as back again. So if the given graph is
+// a fair draw, shuffling away from it in both directions makes a chain that gives no sign of where
+// it began. The given graph is then no likelier than any sample to have an extreme value, however
+// short the shuffles are. That stops being true if its place isn't drawn evenly.
+
+part of graph
+
+pub type BadComparison =
+  | too_few_samples(Int)
+  | no_names
+  | repeated_name(Text)
+  // These are faults in what the measure returned.
+  | wrong_count(names: Int, numbers: Int)
+  | not_finite(name: Text)
+
+BadComparison is Shown {
+  fn text(self) -> Text {
+    match self {
+      :too_few_samples(samples) => "a comparison needs at least 2 samples, but was given {samples}"
+      :no_names => "a comparison needs the name of at least one statistic"
+      :repeated_name(name) => "the statistic \"{name}\" is named twice"
+      :wrong_count(names, numbers) => {
+        "the measure returned {numbers.with_noun("number")} for {names.with_noun("name")}"
+      }
+      :not_finite(name) => "the measure's value for \"{name}\" is infinite or not a number"
+    }
+  }
+}
+
+// Compares the graph with `samples` shuffled ones, each `attempts` attempts on from its neighbor in
+// a chain. `below` is as for `shuffle`. `measure` returns a number for each name, and is called
+// once for this graph and then once for each sample.
+pub fn Graph.compare<E>(
+  self,
+  samples: Int,
+  attempts: Size,
+  below: fn(Int) -> Int fails E,
+  names: [Text],
+  measure: fn(Graph) -> List<F64> fails E,
+) -> Comparison fails BadComparison | E uses nothing {
+  check_comparison(samples, names)
+  observed = measured(self, names, measure)
+  place = draw(samples + 1, below)
+
+  var sampled = List.filled(names.size, List<F64>()), swaps_made = 0
+  swaps_made += @walk(place, attempts, below, names, measure, edit sampled)
+
+  // Those samples come before this graph in the chain, and were made from it backward.
+  for edit values in sampled { values.reverse() }
+  swaps_made += @walk(samples - place, attempts, below, names, measure, edit sampled)
+
+  Comparison.of(place, swaps_made, samples * attempts, names, observed, sampled)
+}
+
+fn check_comparison(samples: Int, names: [Text]) fails BadComparison {
+  if samples < 2 { fail :too_few_samples(samples) }
+  if names.is_empty() { fail :no_names }
+
+  var seen = Set<Text>()
+  for name in names {
+    if not seen.add(name) { fail :repeated_name(name) }
+  }
+}
+
+// Shuffles a copy of the graph `steps` times, and after each adds a value to every statistic's
+// list. Returns the number of swaps made.
+fn Graph.walk<E>(
+  self,
+  steps: Int,
+  attempts: Size,
+  below: fn(Int) -> Int fails E,
+  names: [Text],
+  measure: fn(Graph) -> List<F64> fails E,
+  edit sampled: [List<F64>],
+) -> Int fails BadComparison | E {
+  var sample = copy self, swaps_made = 0
+  for _ in 0..steps {
+    swaps_made += sample.shuffle(attempts, below)
+    for at, value in measured(sample, names, measure) { sampled[at].push(value) }
+  }
+
+  swaps_made
+}
+
+fn measured<E>(graph: Graph, names: [Text], measure: fn(Graph) -> List<F64> fails E) -> List<F64>
+    fails BadComparison | E {
+  values = measure(graph)
+  if values.size != names.size { fail BadComparison.wrong_count(names.size, values.size) }
+  if values.find_where(value => not value.is_finite()) is some(at) {
+    fail BadComparison.not_finite(names[at])
+  }
+
+  values
+}
