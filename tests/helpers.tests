@@ -1,6 +1,7 @@
 // Makes the graphs that several files of tests use.
 
-import degrees { Edge, Graph }
+import degrees { Comparison, Edge, Graph, Shape, Statistic }
+import random
 import ./model
 
 pub fn graphs_like(graph: Graph) -> List<List<Edge>> {
@@ -14,6 +15,13 @@ pub fn with_frozen(take graph: Graph, frozen: [Edge]) -> Graph {
   }
 
   graph
+}
+
+// Every graph that has these frozen edges, and the same degrees as these edges give.
+pub fn all_like(shape: Shape, movable: [Edge], frozen: [Edge]) -> List<Graph> {
+  graphs_like(Graph.from_edges(shape, movable + frozen))
+    .filter(edges => frozen.all(edge => edges.has(edge)))
+    .map(edges => with_frozen(Graph.from_edges(shape, edges), frozen))
 }
 
 // Links each left node to the right node that's `shift` further on.
@@ -37,4 +45,29 @@ pub fn count_triangles(graph: Graph) -> F64 {
 
 pub fn star(leaves: Size) -> Graph {
   Graph.from_edges(:undirected(leaves + 1), List.filled_by(leaves, n => (0, n + 1)))
+}
+
+// Compares a graph by a measure that ignores it. Each list has one statistic's values, the observed
+// one first. The given graph is put first in the chain, so the samples stay in that order.
+pub fn report_of(names: [Text], values: [List<F64>]) -> Comparison {
+  var rng = random.new(1), is_place_drawn = false, calls = 0
+  graph = Graph.from_edges(:two_sided(2, 2), [(0, 0), (1, 1)])
+  graph.compare(
+    values[0].size - 1,
+    4,
+    n => if replace(edit is_place_drawn, true) { rng.below(n) } else { 0 },
+    names,
+    _ => {
+      calls += 1
+      values.map(list => list[calls - 1])
+    },
+  )
+}
+
+pub fn statistic_of(observed: F64, sampled: [F64]) -> Statistic {
+  report_of(["x"], [[observed] + sampled]).statistics[0]
+}
+
+pub fn p_values(statistic: Statistic) -> [F64; 4] {
+  [statistic.upper_p, statistic.lower_p, statistic.two_sided_p, statistic.corrected_p]
 }

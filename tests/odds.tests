@@ -2,46 +2,15 @@
 // finds a bias that's far too small to show in samples.
 
 import degrees { Edge, Graph, Shape }
-import ./helpers { diagonal, graphs_like, with_frozen }
+import ./helpers { all_like, diagonal, with_frozen }
 import ./model
-
-data Draw { number: Int, limit: Int }
-
-// The numbers for one attempt. Once they're used up, it goes on with zeros.
-type Run { draws: List<Draw> = [], used: Int = 0 }
-
-fn Run.below(edit self, limit: Int) -> Int {
-  // An attempt that tried again after a rejection would go on for ever.
-  expect @used < 100
-  if @used == @draws.size { @draws.push(Draw { number: 0, limit }) }
-  @used += 1
-  @draws[@used - 1].number
-}
-
-fn Run.chance(self) -> F64 {
-  var chance = 1.0
-  for draw in @draws { chance /= F64(draw.limit) }
-  chance
-}
-
-// Moves on to the next run, as an odometer does. Returns false after the last one.
-fn Run.advance(edit self) -> Bool {
-  @used = 0
-  while @draws.pop() is some(last) {
-    if last.number + 1 < last.limit {
-      @draws.push(Draw { ..last, number: last.number + 1 })
-      return true
-    }
-  }
-
-  false
-}
+import ./runs { Run }
 
 // The chance of each graph after one attempt.
 type Odds = Map<List<Edge>, F64>
 
 fn odds_from(start: Graph) -> Odds {
-  var odds = Odds(), run = Run {}
+  var odds = Odds(), run = Run.new()
   loop {
     var graph = copy start
     _ = graph.shuffle(1, n => run.below(n))
@@ -70,13 +39,6 @@ fn expect_no_bias(graphs: [Graph]) {
   }
 
   expect reached.size == graphs.size
-}
-
-// Every graph that has these frozen edges, and the same degrees as these edges give.
-fn all_like(shape: Shape, movable: [Edge], frozen: [Edge]) -> List<Graph> {
-  graphs_like(Graph.from_edges(shape, movable + frozen))
-    .filter(edges => frozen.all(edge => edges.has(edge)))
-    .map(edges => with_frozen(Graph.from_edges(shape, edges), frozen))
 }
 
 fn kept_connected(graphs: [Graph]) -> List<Graph> {
