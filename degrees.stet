@@ -21,6 +21,7 @@ pub type Rejection = graph.Rejection
 
 pub type Comparison = report.Comparison
 pub type Statistic = report.Statistic
+pub type Warning = report.Warning
 pub type BadComparison = graph.BadComparison
 
 pub type Violation = feasibility.Violation

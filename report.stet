@@ -1,6 +1,7 @@
 // What a comparison found.
 
 import ./significance { Tails }
+import ./spread { Spread }
 
 pub data Comparison {
   // Where the given graph stands in the chain, which is how many samples come before it.
@@ -9,6 +10,7 @@ pub data Comparison {
   swaps_attempted: Int,
   // These are in the order that they were named.
   statistics: List<Statistic>,
+  warnings: List<Warning>,
 }
 
 pub data Statistic {
@@ -16,6 +18,11 @@ pub data Statistic {
   observed: F64,
   // These are in the chain's order.
   sampled: List<F64>,
+  // These two are of the samples alone. The deviation divides by N - 1, and is 0 if they all tie.
+  mean: F64,
+  deviation: F64,
+  // This and the correlation are none if the samples all tie.
+  z_score: F64?,
   // The share of the chain, counting the given graph, that's at or above the observed value.
   upper_p: F64,
   // The same, at or below it.
@@ -23,6 +30,24 @@ pub data Statistic {
   two_sided_p: F64,
   // The two-sided one, corrected for the number of statistics by Holm's method.
   corrected_p: F64,
+  // Between successive samples.
+  correlation: F64?,
+}
+
+pub type Warning =
+  | no_swaps
+  // Successive samples of this statistic are alike, so the shuffles were too short.
+  | correlated(name: Text)
+
+Warning is Shown {
+  fn text(self) -> Text {
+    match self {
+      :no_swaps => "No swap was made, so every sample is the given graph."
+      :correlated(name) => {
+        "Successive samples of \"{name}\" are correlated, so the shuffles were too short."
+      }
+    }
+  }
 }
 
 // Each of the three lists has an item for each statistic.
@@ -36,18 +61,33 @@ pub fn Comparison.of(
 ) -> Comparison {
   places = sampled[0].size + 1
   tails = List.filled_by(names.size, at => Tails.of(observed[at], sampled[at]))
-  corrected = significance.corrected(tails.map(each => each.two_sided), places)
+  corrected = significance.corrected(tails.map(tail => tail.two_sided), places)
   statistics = List.filled_by(names.size, at => {
+    Spread { mean, deviation, z_score, correlation } = Spread.of(observed[at], sampled[at])
     Statistic {
       name: names[at],
       observed: observed[at],
       sampled: sampled[at],
+      mean,
+      deviation,
+      z_score,
       upper_p: F64(tails[at].upper) / F64(places),
       lower_p: F64(tails[at].lower) / F64(places),
       two_sided_p: F64(tails[at].two_sided) / F64(places),
       corrected_p: F64(corrected[at]) / F64(places),
+      correlation,
     }
   })
 
-  Comparison { place, swaps_made, swaps_attempted, statistics }
+  var warnings: List<Warning> = if swaps_made == 0 { [:no_swaps] } else { [] }
+  for statistic in statistics {
+    if statistic.is_correlated() { warnings.push(:correlated(statistic.name)) }
+  }
+
+  Comparison { place, swaps_made, swaps_attempted, statistics, warnings }
+}
+
+// Independent samples have a correlation of about 1/√N by chance, and one of 0.1 does little harm.
+fn Statistic.is_correlated(self) -> Bool {
+  @correlation is some(correlation) and correlation > max(0.1, 3.0 / F64(@sampled.size).sqrt())
 }
