@@ -1,5 +1,8 @@
 // What a comparison found.
 
+part printing
+
+import unicode { Align }
 import ./significance { Tails }
 import ./spread { Spread }
 

@@ -1,0 +1,90 @@
+import degrees { Comparison, Statistic }
+import random
+import ./helpers { report_of, star, statistic_of }
+
+test "a report prints as a table, with a line for each statistic" {
+  report = report_of(["triangles", "größe"], [[10.0, 1.0, 2.0, 3.0, 10.0], List.filled(5, 0.25)])
+  expect "{report}" == """
+    statistic  observed  mean  deviation  z-score  upper p  lower p  two-sided p  corrected p  correlation
+    triangles        10     4      4.082     1.47      0.4        1          0.8            1         0.04
+    größe          0.25  0.25          0        -        1        1            1            1            -
+    """
+}
+
+test "the warnings follow the table, as sentences" {
+  var rng = random.new(1), calls = 0.0
+  report = star(30).compare(99, 10, n => rng.below(n), ["calls"], _ => {
+    calls += 1.0
+    [calls]
+  })
+
+  expect "{report}".lines()[2..] == [
+    "No swap was made, so every sample is the given graph.",
+    `Successive samples of "calls" are correlated, so the shuffles were too short.`,
+  ]
+}
+
+test "a name can't break its line of the table" {
+  expect "{report_of(["two\nlines"], [[1.0, 2.0, 3.0]])}".lines().size == 2
+}
+
+// The cells of the statistic's line, after its name.
+fn cells(statistic: Statistic) -> List<Text> {
+  report = Comparison {
+    place: 0,
+    swaps_made: 1,
+    swaps_attempted: 1,
+    statistics: [statistic],
+    warnings: [],
+  }
+
+  "{report}".lines()[1].words().map(word => Text(word)).split_off(1)
+}
+
+fn printed_p(p: F64) -> Text {
+  plain = statistic_of(1.0, [1.0, 1.0])
+  printed = cells(Statistic { ..plain, upper_p: p, lower_p: p, two_sided_p: p, corrected_p: p })
+  expect printed[4..8] == List.filled(4, printed[4])
+  printed[4]
+}
+
+test printed_p {
+  1.0           => "1"
+  0.001         => "0.001"
+  0.05          => "0.05"
+  0.050001      => "0.05001"
+  1.0 / 3.0     => "0.3334"
+  1.0 / 1_001.0 => "0.0009991"
+  0.99999       => "1"
+  1e-12 / 3.0   => "3.334e-13"
+}
+
+test "a small p-value doesn't print as zero" {
+  expect cells(statistic_of(1.0, List.filled(99_999, 0.0)))[4] == "0.00001"
+}
+
+test "no p-value prints as less than it is" (count: u32, others: u32) {
+  p = (F64(count) + 1.0) / (F64(count) + 1.0 + F64(others))
+  expect printed_p(p).to_float() is some(printed) and p <= printed <= 1.001 * p
+}
+
+// The observed value, the mean, the deviation and the z-score.
+fn printed_spread(observed: F64, sampled: [F64]) -> Text {
+  cells(statistic_of(observed, sampled))[..4].join(" ")
+}
+
+test printed_spread {
+  123_456.0, [123_456.0, 123_456.0] => "123456 123456 0 -"
+  0.1 + 0.2, [0.0, 0.0]             => "0.3 0 0 -"
+  -2.0 / 3.0, [-1.0, 0.0, 1.0]      => "-0.6667 0 1 -0.6667"
+  1e9 + 0.75, [1e9, 1e9 + 0.5]      => "1000000000.75 1000000000.25 0.3536 1.414"
+  3e-9, [1e-9, 2e-9]                => "3e-9 1.5e-9 7.071e-10 2.121"
+  -1e300, [0.0, 1e-300]             => "-1e+300 5e-301 7.071e-301 -Infinity"
+}
+
+test "any finite values can be compared and printed" (observed: F64, a: F64, b: F64, c: F64) {
+  if not [observed, a, b, c].all(value => value.is_finite()) { return }
+
+  printed = cells(statistic_of(observed, [a, b, c]))
+  expect printed.size == 9 and not printed.has("NaN")
+}
