@@ -4,7 +4,7 @@ import degrees { Graph }
 import random
 
 const people = 12
-const samples = 1_000
+const samples = 999
 
 // Three circles of four friends, with one friendship between each two circles.
 fn friendships() -> List<(Int, Int)> {
@@ -36,17 +36,14 @@ fn main() {
   graph.keep_connected()
   graph.freeze((0, 5))
 
-  var rng = random.new(2027), total = 0, as_many = 0
-  for _ in 0..samples {
-    _ = graph.shuffle(20 * graph.edge_count(), n => rng.below(n))
-    triangles = count_triangles(graph)
-    total += triangles
-    as_many += Int(triangles >= observed)
-  }
+  var rng = random.new(2027)
+  attempts = 20 * graph.edge_count()
+  report = graph.compare(samples, attempts, n => rng.below(n), ["triangles"], sample => {
+    [F64(count_triangles(sample))]
+  })
 
-  mean = F64(total) / F64(samples)
-  Console.print("Shuffled, it has {mean.to_fixed(1)} triangles on average.")
-  Console.print("{as_many} of {samples} shuffles had {observed} or more.")
+  Console.print("{report.swaps_made} of {report.swaps_attempted} attempts made a swap.")
+  Console.print("{report}")
 
   if degrees.check(:undirected([3, 3, 1, 1])) is some(violation) {
     Console.print("No network has the degrees 3, 3, 1, 1: {violation}.")
