@@ -1,4 +1,4 @@
-// Builds and shuffles large graphs of each kind, checks the results and prints the times.
+// Builds, shuffles and compares large graphs of each kind, checks the results and prints the times.
 
 import degrees { Degrees, Graph }
 import random
@@ -29,6 +29,22 @@ fn shuffle_and_check(name: Str, take graph: Graph, attempts: Size, edit rng: ran
   if graph.is_kept_connected() { again.keep_connected() }
 }
 
+// The statistics cost next to nothing, so this times the comparison itself.
+fn compare_and_check(graph: Graph, samples: Int, attempts: Size, statistics: Size) {
+  var rng = random.new(2), calls = 0
+  names = List.filled_by(statistics, n => "statistic {n}")
+  label = "compare {graph.edge_count()} edges, {samples} x {attempts} attempts, {statistics} names"
+  report = timed(label, () => {
+    graph.compare(samples, attempts, n => rng.below(n), names, sample => {
+      calls += 1
+      List.filled_by(statistics, n => F64(Int(sample.has((0, n + 1)))))
+    })
+  })
+
+  if calls != samples + 1 or report.swaps_made == 0 { panic("the chain is wrong") }
+  if "{report}".lines().size != 1 + statistics + report.warnings.size { panic("a line is missing") }
+}
+
 fn main() {
   var rng = random.new(1)
   first = heavy_tailed(1_000_000, edit rng)
@@ -43,8 +59,13 @@ fn main() {
 
   for request in requests {
     graph = timed("build {request.name}", () => degrees.build(request))
+    compare_and_check(graph, 1_000, 2_000, 1)
     shuffle_and_check(request.name, graph, 2_000_000, edit rng)
   }
+
+  small = degrees.build(:undirected(List.filled(20, 3)))
+  compare_and_check(small, 2_000_000, 1, 2)
+  compare_and_check(small, 9, 100, 100_000)
 
   // A ring is the worst case for staying connected, since each check has to go right round it.
   connected = [
@@ -55,6 +76,7 @@ fn main() {
 
   for (name, list) in connected {
     graph = timed("build {name}", () => degrees.build_connected(list))
+    compare_and_check(graph, 1_000, 30, 1)
     shuffle_and_check(name, graph, 30_000, edit rng)
   }
 }
