@@ -55,11 +55,24 @@ pub fn Graph.compare<E>(
 }
 
 fn check_comparison(samples: Int, names: [Text]) fails BadComparison {
+  claim succeeds == (samples >= 2 and not names.is_empty() and names.all_distinct(name => name))
+  claim if fails bad {
+    match bad {
+      :too_few_samples(given) => given == samples and samples < 2
+      :no_names => names.is_empty()
+      :repeated_name(name) => any at, other in names { other == name and names[..at].has(name) }
+      else => false
+    }
+  }
+
   if samples < 2 { fail :too_few_samples(samples) }
   if names.is_empty() { fail :no_names }
 
   var seen = Set<Text>()
-  for name in names {
+  for done, name in names {
+    invariant every other: Text { seen.has(other) == names[..done].has(other) }
+    invariant names[..done].all_distinct(other => other)
+
     if not seen.add(name) { fail :repeated_name(name) }
   }
 }

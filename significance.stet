@@ -10,6 +10,11 @@ pub data Tails { upper: Int, lower: Int, two_sided: Int }
 
 // The given graph counts in both tails, and so does a sample that ties with it.
 pub fn Tails.of(observed: F64, sampled: [F64]) -> Tails {
+  // No allowance for ties can leave out a sample that's at least as extreme.
+  claim 1 + sampled.count(value => value >= observed) <= result.upper <= sampled.size + 1
+  claim 1 + sampled.count(value => value <= observed) <= result.lower <= sampled.size + 1
+  claim result.two_sided == min(2 * min(result.upper, result.lower), sampled.size + 1)
+
   upper = 1 + sampled.count(value => value >= observed or are_tied(value, observed))
   lower = 1 + sampled.count(value => value <= observed or are_tied(value, observed))
   Tails { upper, lower, two_sided: min(2 * min(upper, lower), sampled.size + 1) }
@@ -18,6 +23,12 @@ pub fn Tails.of(observed: F64, sampled: [F64]) -> Tails {
 // Corrects k p-values by Holm's method. The least is multiplied by k, the next by k - 1, and so on,
 // but none ends up below an earlier one, or above 1.
 pub fn corrected(counts: [Int], places: Int) -> List<Int> {
+  // A correction never makes a result more surprising.
+  claim result.size == counts.size
+  claim every at, count in counts {
+    if 0 <= count <= places { count <= result[at] <= places }
+  }
+
   ranked = List.filled_by(counts.size, at => at).sorted_by(at => counts[at])
   var raised = copy counts, highest = 0
   for rank, at in ranked {
