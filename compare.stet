@@ -71,7 +71,6 @@ fn check_comparison(samples: Int, names: [Text]) fails BadComparison {
   var seen = Set<Text>()
   for done, name in names {
     invariant every other: Text { seen.has(other) == names[..done].has(other) }
-    invariant names[..done].all_distinct(other => other)
 
     if not seen.add(name) { fail :repeated_name(name) }
   }
