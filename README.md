@@ -1,6 +1,6 @@
 # degrees
 
-A Stet package that builds a graph in which each node has a requested number of links (its degree), explains impossible requests, and shuffles graphs without changing any degree. Use it to compare a network with random ones that have the same degrees.
+A Stet package that builds a graph in which each node has a requested number of links (its degree), explains impossible requests, and shuffles graphs without changing any degree. One call compares a network with random ones that have the same degrees, and says whether a pattern in it is surprising.
 
 Add it to your project with `stet add PATH/TO/THIS/FOLDER lab/degrees`, and then:
 
@@ -23,6 +23,13 @@ fn main() {
   swaps = ring.shuffle(100 * ring.edge_count(), n => rng.below(n))
   Console.print("{ring.edges()} after {swaps} swaps")
 
+  // Ask whether nodes 0 to 2 have surprisingly many links among themselves, by 999 samples.
+  report = ring.compare(999, 100 * ring.edge_count(), n => rng.below(n), ["inner links"], graph => {
+    [F64(graph.edges().count(((a, b)) => a < 3 and b < 3))]
+  })
+
+  Console.print("{report}")
+
   if degrees.check(:undirected([3, 3, 1, 1])) is some(why) { Console.print("{why}") }
 }
 ```
@@ -32,10 +39,12 @@ It prints:
 ```text
 [(0, 2), (0, 3), (0, 4), (1, 2), (1, 3)]
 [(0, 1), (0, 2), (1, 3), (2, 4), (3, 4)] after 74 swaps
+statistic    observed    mean  deviation  z-score  upper p  lower p  two-sided p  corrected p  correlation
+inner links         2  1.6577     0.4747   0.7211    0.658        1            1            1    -0.003806
 the Erdős–Gallai inequality fails at k = 2: nodes 0, 1 need a total degree of 6, but can have at most 4
 ```
 
-demo/main.stet is a whole comparison. It asks whether a network has more triangles than chance would give.
+demo/main.stet asks whether a network has more triangles than chance would give.
 
 ## The calls
 
@@ -58,14 +67,38 @@ Nodes are numbered from 0, and an edge is a pair of them. A two-sided graph numb
 | `keep_connected()`, `is_kept_connected()` | Reject later swaps that would disconnect the graph. It has to be undirected and connected already. |
 | `swap((a, b), (c, d))` | Replaces those edges with `(a, d)` and `(c, b)`, or fails with a `Rejection` that says why. |
 | `shuffle(attempts, below)` | Tries that many random swaps, and returns how many were made. `below(n)` is your random number from 0 to n - 1. |
+| `compare(samples, attempts, below, names, measure)` | Measures the graph and that many shuffled ones, and returns a `Comparison`. `measure(graph)` is your `List<F64>`, with a number for each name. |
 
 A `Violation` prints as a sentence, and also holds the numbers. It's a degree that's out of range, an odd sum, lists whose sizes or sums differ, or the Erdős–Gallai, Fulkerson–Chen–Anstee or Gale–Ryser inequality with the nodes that break it. For a connected graph it may also be an isolated node or too few edges.
+
+## Comparing a graph with shuffled ones
+
+`compare` uses Besag and Clifford's serial test. Your graph and the N samples form one chain, in which neighbors are one shuffle of `attempts` apart, and your graph is equally likely to stand at any of the N + 1 places. So if it's a fair draw from the graphs that meet its conditions, a p-value is x or less with a chance of at most x, however short the shuffles. That needs a measure that depends only on the graph, and statistics and a seed that you chose before seeing the report. Short shuffles can still hide a real pattern, and bias the mean, deviation and z-score.
+
+Your graph is measured first, then each sample, and yours is left as it was. Apart from measuring, it takes the time of the shuffles and of copying the graph twice. It holds one copy at a time.
+
+A `Comparison` has your graph's `place` from 0, `swaps_made`, `swaps_attempted`, `warnings`, and `statistics` in the order named. Each `Statistic` has:
+
+| Field | What it is |
+|-|-|
+| `name`, `observed`, `sampled` | Your graph's value, and the N samples' values in the chain's order. |
+| `mean`, `deviation`, `z_score` | The samples' mean and standard deviation (dividing by N - 1), and (observed - mean) / deviation. |
+| `upper_p`, `lower_p` | (1 + the samples at or above the observed value) / (N + 1), and the same for those at or below it. |
+| `two_sided_p` | Twice the smaller of those, and at most 1. |
+| `corrected_p` | That, corrected for the number of statistics by Holm's method. |
+| `correlation` | The correlation between successive samples. |
+
+Two values tie if they differ by at most 10⁻¹² times the larger magnitude, and a sample that ties with the observed value counts in both tails. If the least and greatest samples tie, the deviation is 0, and the z-score and correlation are none.
+
+A `Warning` is `:no_swaps`, or `:correlated(name)` where the correlation exceeds both 0.1 and 3/√N, which calls for more attempts. A report prints as a table, with its p-values rounded up, and then the warnings as sentences.
+
+`compare` fails with a `BadComparison` for fewer than two samples, no names or a repeated name, or if the measure returns the wrong count of numbers or one that isn't finite. A failure of `measure` or `below` is passed on.
 
 ## How long to shuffle
 
 In the long run, every graph that meets your conditions is equally likely. So that all of them can be reached, a shuffle also turns directed triangles round and, while any edge is frozen, sometimes exchanges ends among three or more edges.
 
-No number of attempts is known to be enough for every graph. It's usual to make 10 to 100 for each edge. Dense graphs and many frozen edges need more. So look at how many swaps were made, and check that your statistic has settled. Fix the number of attempts before you sample, since stopping after a number of *successful* swaps is biased.
+No number of attempts is known to be enough for every graph. It's usual to make 10 to 100 for each edge. Dense graphs and many frozen edges need more. So look at how many swaps were made, and check that your statistic has settled, as a comparison's warnings help you to. Fix the number of attempts before you sample, since stopping after a number of *successful* swaps is biased.
 
 Those checks can miss a change that swaps of two edges can't make. It may stay unmade while other swaps succeed, and your samples then lean toward the graph that you began with. With m movable edges:
 - Turning one particular directed triangle takes about m²/3 attempts. In one graph of 5,000 edges, 100 attempts for each edge turned its triangle in 5% of samples, where half would be fair, though most attempts made a swap.
@@ -86,8 +119,11 @@ Proved, for calls that return:
 - `keep_connected` accepts exactly the undirected graphs that are connected, and such a graph stays connected through every swap and shuffle. Connected means that its nodes can't be split into two groups with no edge between them.
 - A rejected swap changes no edge. One that's made changes just the two edges named.
 - A swap is made exactly when it names two different edges that are there and not frozen, its new edges are neither self-loops nor there already, and it wouldn't disconnect a graph that's kept connected. Otherwise its `Rejection` gives a true reason, and any edge that it names has that fault.
+- Every graph that a comparison measures has your graph's shape, degrees and frozen edges, and is connected if yours is kept so. A comparison that succeeds has called the measure exactly N + 1 times.
+- Fewer than two samples, no names or a repeated name is refused before anything is measured or drawn. A wrong count or a number that isn't finite is reported only if the measure's latest answer had that fault.
+- The counts behind the upper and lower p-values take in your graph and every sample that's at least as extreme, and Holm's correction never lowers a count. In any chain, at most k graphs have k or fewer at or above them, and the same below. The rest of the promise about p-values is only tested: that your graph is as likely to be any one of its chain, and the step from those counts to the report.
 
-The compiler also checks that building and shuffling use no clock, file or random numbers of their own.
+The compiler also checks that a comparison can't change your graph, and that building, shuffling and comparing use no clock, file or random numbers of their own.
 
 Checked on every call, with a panic if it's false:
 - A built graph has the degrees that were asked for, and one from `build_connected` is connected.
@@ -100,5 +136,10 @@ Only tested, against a list of all graphs of up to six nodes (four if directed, 
 - Which rule a list is told when it breaks several, and which nodes a `Shortfall` names. The wording of the messages is tested on examples.
 - A shuffle can reach every graph that meets the conditions, and favors none. That's tested on small graphs alone, by sampling and by working out an attempt's exact odds from every possible run of random numbers. The exact odds cover swaps of up to four edges. That longer ones can be made, of up to 40 edges, is tested on one family of graphs of each kind, and that any edge or triangle can be picked, on graphs of about 1,000 edges.
 - A shuffle makes every attempt, counts the ones that changed the graph, and passes on a failure of your random numbers.
+- A shuffle doesn't try a rejected swap again, in graphs of up to 3,000 edges.
 
-test/large.stet builds and shuffles graphs of a million nodes, and prints the times. test/readme.sh runs the example above from another project, and proves that project.
+Only tested, for comparisons:
+- A p-value doesn't overstate surprise. That's tested by the exact odds of chains of up to five small graphs, of each kind, and on 4,000 random graphs of 40 nodes.
+- The chain's order, and the report's numbers, against plain versions on random inputs. Ties, very large and small values, the warnings, the table and the failures are tested on examples.
+
+test/large.stet builds, shuffles and compares graphs of a million nodes, and prints the times. test/readme.sh runs the example above from another project, and proves that project.
