@@ -29,7 +29,7 @@ None.
 - A shuffle of fewer than two movable edges asks for no random numbers. If the caller's source of them fails, the failure is passed on, and the swaps so far stay made.
 - A comparison measures the given graph, draws its place, and then measures the samples before it, nearest first, and those after it. It stops at the first failure.
 - A comparison that has several faults is told the first of these: too few samples, no names, a repeated name. Names are compared exactly. A wrong count of numbers is told before one that isn't finite, and of several such numbers, the first is named.
-- A comparison's attempts are N times those of one shuffle, even if fewer than two edges can move. Shuffles of no attempts are allowed.
+- A comparison's attempts are N times those of one shuffle, even if fewer than two edges can move. Shuffles of no attempts are allowed. A total that doesn't fit in an Int panics.
 - In the correlation, the two samples on either side of the given graph count as successive.
 - The warning that no swap was made comes first, and the others follow in the order of the names.
 - The table rounds p-values up, to four significant digits, so that a printed one doesn't overstate surprise either. Other numbers are rounded to the nearest, and keep their whole part and at least four significant digits. The observed value and the mean keep at least as many places as the deviation.
