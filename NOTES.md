@@ -13,6 +13,7 @@ None.
 7. A long shuffle favors no graph over another, and depends only on my random numbers.
 8. A p-value never overstates surprise, however short the shuffles. If my graph is itself a fair draw from those that meet its conditions, a p-value is x or less with a chance of at most x.
 9. Every sample in a comparison meets all my graph's conditions, and my graph is left as it was, even after a failure.
+10. A pair that I forbade is never an edge, in my graph or in any sample, until I allow it again.
 
 ## Other rules
 - A shuffle has to be fair only in the long run, and staying connected has no promised speed.
@@ -24,6 +25,8 @@ None.
 - A graph with no nodes or one node counts as connected.
 - A swap that would give back the same two edges is rejected as repeating an edge.
 - Freezing a frozen edge, or unfreezing one that isn't, does nothing. Both fail for an edge that the graph doesn't have.
+- Rule 7 covers forbidden pairs too: a shuffle can reach every graph that has none of them. So forbidding any pair, even one that no swap could link, changes which graph the same random numbers give, until it's allowed again.
+- A pair that both names an unknown node and would be a self-loop is refused for the unknown node. A failure to forbid names the pair as it was given, and a rejected swap names it as the swap would have made it.
 - A graph that's kept connected can't stop being so. For a free one, use `build`, or give its edges to `from_edges`.
 - The same calls with the same random numbers give the same graph. The order in which edges were given or frozen is part of that.
 - A shuffle of fewer than two movable edges asks for no random numbers. If the caller's source of them fails, the failure is passed on, and the swaps so far stay made.
