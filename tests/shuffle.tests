@@ -29,6 +29,25 @@ test "the caller's numbers decide the result" {
   expect shuffled(graph, 100, 1) != shuffled(graph, 100, 2)
 }
 
+// Returns the swaps made, the numbers asked for and the edges, after shuffling a ring.
+fn shuffled_ring(shape: Shape, frozen: [Edge]) -> Text {
+  var graph = with_frozen(Graph.from_edges(shape, diagonal(6, 1)), frozen)
+  asked = numbers_asked_for(graph, 1_000)
+  var rng = random.new(1)
+  made = graph.shuffle(1_000, n => rng.below(n))
+  "{made} {asked} {graph.edges()}"
+}
+
+// People publish their seeds, so a new feature mustn't change what these give.
+test shuffled_ring {
+  :undirected(6), []         => "360 4000 [(0, 2), (0, 4), (1, 3), (1, 5), (2, 3), (4, 5)]"
+  :undirected(6), [(0, 1)]   => "236 7038 [(0, 1), (0, 4), (1, 2), (2, 3), (3, 5), (4, 5)]"
+  :directed(6), []           => "541 2000 [(0, 5), (1, 3), (2, 1), (3, 4), (4, 2), (5, 0)]"
+  :directed(6), [(0, 1)]     => "405 4643 [(0, 1), (1, 0), (2, 5), (3, 2), (4, 3), (5, 4)]"
+  :two_sided(6, 6), []       => "817 2000 [(0, 4), (1, 0), (2, 2), (3, 3), (4, 1), (5, 5)]"
+  :two_sided(6, 6), [(0, 1)] => "601 4643 [(0, 1), (1, 5), (2, 0), (3, 2), (4, 3), (5, 4)]"
+}
+
 test "the count is of the attempts that changed the graph" {
   var rng = random.new(1), graph = build(:directed([2, 2, 1, 1, 1], [1, 1, 1, 2, 2]))
   for _ in 0..200 {
