@@ -55,8 +55,8 @@ pub type Graph {
   // The same edges again, if the graph has to stay connected.
   network: Network? = none,
 }
-  claim every edge in @movable { is_allowed(@shape, edge) and not @frozen.has(edge) }
-  claim every edge in @frozen { is_allowed(@shape, edge) }
+  claim every edge in @movable { is_possible_edge(@shape, edge) and not @frozen.has(edge) }
+  claim every edge in @frozen { is_possible_edge(@shape, edge) }
   claim describes(@shape, @degrees)
   claim has_degrees(@movable.keys() + @frozen.keys(), @degrees)
   // The neighbor lists hold exactly the graph's edges, once at each end.
@@ -80,7 +80,7 @@ pub type Graph {
 pub fn Graph.from_edges(shape: Shape, edges: [Edge]) -> Graph fails BadEdge {
   claim succeeds
     == (are_distinct(shape, edges)
-      and every edge in edges { is_allowed(shape, shape.stored_form(edge)) })
+      and every edge in edges { is_possible_edge(shape, shape.stored_form(edge)) })
   claim if succeeds {
     result.shape == shape and every edge: Edge { result.has(edge) == is_among(shape, edge, edges) }
   }
@@ -107,10 +107,10 @@ pub fn Graph.from_edges(shape: Shape, edges: [Edge]) -> Graph fails BadEdge {
 // Returns the edges in ascending order, so that equal graphs give equal lists.
 pub fn Graph.edges(self) -> List<Edge> {
   claim has_degrees(result, @degrees)
-  claim every edge in result { is_allowed(@shape, edge) }
+  claim every edge in result { is_possible_edge(@shape, edge) }
   claim every i in 1..result.size { result[i - 1] < result[i] }
   claim every edge: Edge {
-    result.has(edge) == (is_allowed(@shape, edge) and @has(edge))
+    result.has(edge) == (is_possible_edge(@shape, edge) and @has(edge))
   }
 
   var edges = @movable.keys() + @frozen.keys()
@@ -204,7 +204,7 @@ fn Shape.stored_form(self, edge: Edge) -> Edge {
 }
 
 fn count_degrees(shape: Shape, edges: [Edge]) -> Degrees {
-  proved require every edge in edges { is_allowed(shape, edge) }
+  proved require every edge in edges { is_possible_edge(shape, edge) }
   claim describes(shape, result) and has_degrees(edges, result)
 
   (first_count, second_count) = match shape {
@@ -232,7 +232,7 @@ fn count_degrees(shape: Shape, edges: [Edge]) -> Degrees {
 
 // The edge joins two different nodes of the graph. An undirected one has the lower number first, so
 // that it can't be repeated the other way round.
-pub spec fn is_allowed(shape: Shape, edge: Edge) -> Bool {
+pub spec fn is_possible_edge(shape: Shape, edge: Edge) -> Bool {
   match shape {
     :undirected(nodes) => 0 <= edge.0 < edge.1 < nodes
     :directed(nodes) => 0 <= edge.0 < nodes and 0 <= edge.1 < nodes and edge.0 != edge.1
@@ -290,7 +290,7 @@ pub spec fn has_all_or_none(group: [Int], nodes: Int) -> Bool {
 
 pub spec fn Graph.edge_list(self) -> List<Edge> {
   claim result.all_distinct(edge => edge) and has_degrees(result, @degrees)
-  claim every edge in result { is_allowed(@shape, edge) }
+  claim every edge in result { is_possible_edge(@shape, edge) }
 
   @movable.keys() + @frozen.keys()
 }
