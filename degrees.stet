@@ -15,6 +15,7 @@ pub type Graph = graph.Graph
 pub type Edge = graph.Edge
 pub type Shape = graph.Shape
 pub type BadEdge = graph.BadEdge
+pub type BadPair = graph.BadPair
 pub type NoSuchEdge = graph.NoSuchEdge
 pub type NotConnected = graph.NotConnected
 pub type Rejection = graph.Rejection

@@ -1,6 +1,6 @@
 // A graph without self-loops or repeated edges, whose degrees never change.
 
-part compare, shuffle, swap, proofs/network
+part compare, forbid, shuffle, swap, proofs/network
 
 import ./connectivity { Network, cut_off_by_links, is_cut_off, joining }
 import ./report { Comparison }
@@ -54,6 +54,8 @@ pub type Graph {
   frozen: Set<Edge> = Set(),
   // The same edges again, if the graph has to stay connected.
   network: Network? = none,
+  // Pairs that may never be edges.
+  forbidden: Set<Edge> = Set(),
 }
   claim every edge in @movable { is_possible_edge(@shape, edge) and not @frozen.has(edge) }
   claim every edge in @frozen { is_possible_edge(@shape, edge) }
@@ -76,7 +78,7 @@ pub type Graph {
   }
   claim every method except [freeze, unfreeze] { identical(@frozen, old @frozen) }
 
-// Makes a graph from the caller's own edges, none of which is frozen at first.
+// Makes a graph from the caller's own edges. At first, none is frozen and no pair is forbidden.
 pub fn Graph.from_edges(shape: Shape, edges: [Edge]) -> Graph fails BadEdge {
   claim succeeds
     == (are_distinct(shape, edges)

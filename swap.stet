@@ -11,6 +11,7 @@ pub type Rejection =
   // These hold one of the edges that the swap would have made.
   | self_loop(Edge)
   | repeated(Edge)
+  | forbidden(Edge)
   // The graph is being kept connected.
   | disconnects
 
@@ -22,6 +23,7 @@ Rejection is Shown {
       :named_twice(edge) => "edge {edge} can't be swapped with itself"
       :self_loop(edge) => "the swap would link node {edge.0} to itself"
       :repeated(edge) => "the swap would make edge {edge}, which the graph already has"
+      :forbidden(pair) => "the swap would link pair {pair}, which is forbidden"
       :disconnects => "the swap would disconnect the graph"
     }
   }
@@ -109,6 +111,7 @@ fn Graph.check_addable(self, edges: [Edge]) fails Rejection {
   for at, edge in edges {
     if @shape.is_loop(edge) { fail :self_loop(edge) }
     if @has(edge) or @shape.is_listed(edge, edges[..at]) { fail :repeated(edge) }
+    if @is_forbidden(edge) { fail :forbidden(edge) }
   }
 }
 
@@ -174,7 +177,7 @@ spec fn Graph.can_remove(self, edges: [Edge]) -> Bool {
 
 spec fn Graph.can_add(self, edges: [Edge]) -> Bool {
   are_distinct(@shape, edges) and every edge in edges {
-    (edge.0 != edge.1 or @shape is :two_sided(_, _)) and not @has(edge)
+    (edge.0 != edge.1 or @shape is :two_sided(_, _)) and not @has(edge) and not @is_forbidden(edge)
   }
 }
 
@@ -211,6 +214,7 @@ spec fn Graph.stops_addition(self, why: Rejection, edges: [Edge]) -> Bool {
   match why {
     :self_loop(edge) => edges.has(edge) and edge.0 == edge.1 and @shape is not :two_sided(_, _)
     :repeated(edge) => edges.has(edge) and (@has(edge) or is_second_mention(@shape, edge, edges))
+    :forbidden(pair) => edges.has(pair) and @is_forbidden(pair)
     else => false
   }
 }

@@ -17,6 +17,14 @@ pub fn with_frozen(take graph: Graph, frozen: [Edge]) -> Graph {
   graph
 }
 
+pub fn with_forbidden(take graph: Graph, forbidden: [Edge]) -> Graph {
+  for pair in forbidden {
+    graph.forbid(pair) catch bad { panic("{bad}") }
+  }
+
+  graph
+}
+
 // Every graph that has these frozen edges, and the same degrees as these edges give.
 pub fn all_like(shape: Shape, movable: [Edge], frozen: [Edge]) -> List<Graph> {
   graphs_like(Graph.from_edges(shape, movable + frozen))

@@ -27,6 +27,7 @@ test swap_in_path {
 }
 
 expect "{Rejection.frozen((2, 3))}" == "edge (2, 3) is frozen"
+expect "{Rejection.forbidden((0, 3))}" == "the swap would link pair (0, 3), which is forbidden"
 expect "{Rejection.disconnects}" == "the swap would disconnect the graph"
 
 test "a swap in a small graph is made exactly when it gives another simple graph" {
