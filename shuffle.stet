@@ -6,7 +6,7 @@
 
 part of graph
 
-// While any edge is frozen, one attempt in this many is a long swap.
+// While any edge is frozen or any pair is forbidden, one attempt in this many is a long swap.
 const long_swap_odds = 4
 
 // Tries `attempts` random swaps, and returns how many of them were made. `below(n)` has to return a
@@ -15,9 +15,10 @@ pub fn Graph.shuffle<E>(edit self, attempts: Size, below: fn(Int) -> Int fails E
     uses nothing {
   if @movable.size < 2 { return 0 }
 
+  has_obstacles = not @frozen.is_empty() or not @forbidden.is_empty()
   var made = 0
   for _ in 0..attempts {
-    is_long = not @frozen.is_empty() and @movable.size >= 3 and draw(long_swap_odds, below) == 0
+    is_long = has_obstacles and @movable.size >= 3 and draw(long_swap_odds, below) == 0
     made += Int(if is_long { @try_long_swap(below) } else { @try_short_swap(below) })
   }
 
@@ -59,8 +60,9 @@ fn Graph.try_short_swap<E>(edit self, below: fn(Int) -> Int fails E) -> Bool fai
   true
 }
 
-// Deals out the second ends of three or more edges again. Frozen edges can block every route of
-// short swaps between two graphs, but one long swap can always make the whole difference.
+// Deals out the second ends of three or more edges again. Frozen edges and forbidden pairs can
+// block every route of short swaps between two graphs, but one long swap can always make the whole
+// difference.
 fn Graph.try_long_swap<E>(edit self, below: fn(Int) -> Int fails E) -> Bool fails E {
   var count = 3
   while count < @movable.size and draw(2, below) == 0 { count += 1 }

@@ -2,7 +2,7 @@
 
 import degrees { Degrees, Edge, Graph, Shape, build }
 import random
-import ./helpers { diagonal, graphs_like, with_frozen }
+import ./helpers { diagonal, graphs_like, with_forbidden, with_frozen }
 import ./model
 
 // Shuffles many copies of `start`, and applies a chi-squared test to the results.
@@ -120,5 +120,38 @@ test "a shuffle can reach every small connected graph with the same frozen edges
     var graph = with_frozen(Graph.from_edges(:undirected(6), graphs[0]), frozen)
     graph.keep_connected()
     expect_to_reach(graph, graphs.filter(other => frozen.all(edge => other.has(edge))))
+  }
+}
+
+test "a shuffle gets past forbidden pairs that block every swap of two" {
+  one = diagonal(3, 1)
+  other = diagonal(3, 2)
+  start = with_forbidden(Graph.from_edges(:two_sided(3, 3), one), diagonal(3, 0))
+  expect_fair(start, 500, [one, other])
+}
+
+test "a shuffle can reach every small graph that avoids the forbidden pairs" (seed: Int) {
+  var rng = random.new(seed)
+  for shape in [Shape.undirected(5), :directed(4), :two_sided(3, 4)] {
+    edges = model.possible_edges(shape).filter(_ => rng.chance(0.4))
+    forbidden = model.possible_edges(shape).filter(pair => not edges.has(pair) and rng.chance(0.4))
+    frozen = edges.filter(_ => rng.chance(0.1))
+    graph = with_forbidden(with_frozen(Graph.from_edges(shape, edges), frozen), forbidden)
+    expect_to_reach(graph, graphs_like(graph).filter(other => {
+      frozen.all(edge => other.has(edge)) and not forbidden.any(pair => other.has(pair))
+    }))
+  }
+}
+
+test "a shuffle can reach every small connected graph that avoids the forbidden pairs" {
+  var rng = random.new(1)
+  possible = model.possible_edges(:undirected(6))
+  connected = model.all_graphs(:undirected(6))
+    .filter(edges => edges.size <= 7 and model.is_connected(6, edges))
+  for _, graphs in connected.group_by(edges => model.degrees_of(:undirected(6), edges)) {
+    forbidden = possible.filter(pair => not graphs[0].has(pair) and rng.chance(0.3))
+    var graph = with_forbidden(Graph.from_edges(:undirected(6), graphs[0]), forbidden)
+    graph.keep_connected()
+    expect_to_reach(graph, graphs.filter(other => not forbidden.any(pair => other.has(pair))))
   }
 }

@@ -32,6 +32,13 @@ pub fn all_like(shape: Shape, movable: [Edge], frozen: [Edge]) -> List<Graph> {
     .map(edges => with_frozen(Graph.from_edges(shape, edges), frozen))
 }
 
+// Those of the graphs that link none of these pairs, with the pairs forbidden.
+pub fn avoiding(graphs: [Graph], forbidden: [Edge]) -> List<Graph> {
+  graphs
+    .filter(graph => not forbidden.any(pair => graph.has(pair)))
+    .map(graph => with_forbidden(graph, forbidden))
+}
+
 // Links each left node to the right node that's `shift` further on.
 pub fn diagonal(nodes: Size, shift: Int) -> List<Edge> {
   List.filled_by(nodes, node => (node, (node + shift) % nodes))

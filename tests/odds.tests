@@ -2,7 +2,7 @@
 // finds a bias that's far too small to show in samples.
 
 import degrees { Edge, Graph, Shape }
-import ./helpers { all_like, diagonal, with_frozen }
+import ./helpers { all_like, avoiding, diagonal, with_forbidden, with_frozen }
 import ./model
 import ./runs { Run }
 
@@ -87,6 +87,31 @@ test "a long swap gets past a single frozen edge in a directed graph" {
   expect_no_bias(graphs)
 }
 
+test "forbidden pairs favor no graph, alone or with the other conditions" {
+  matching: List<Edge> = [(0, 1), (2, 3), (4, 5)]
+  graphs = each(
+    avoiding(all_like(:undirected(6), matching, []), [(0, 2), (0, 3), (1, 4)]),
+    avoiding(all_like(:directed(4), diagonal(4, 1), []), [(0, 2)]),
+    avoiding(all_like(:two_sided(3, 4), [(0, 0), (0, 1), (1, 2), (2, 3)], []), [(1, 0), (2, 1)]),
+    avoiding(kept_connected(all_like(:undirected(6), matching, [(1, 2), (3, 4)])), [(0, 3)]),
+  )
+
+  expect graphs.size > 2
+  expect_no_bias(graphs)
+}
+
+test "a long swap gets past forbidden pairs that block every short one" {
+  off_ring = model.possible_edges(:undirected(6)).filter(((a, b)) => b - a != 1 and b - a != 5)
+  graphs = each(
+    avoiding(all_like(:undirected(6), [(0, 1), (2, 3), (4, 5)], []), off_ring),
+    avoiding(all_like(:directed(4), [(0, 1), (1, 2), (2, 3)], []), [(0, 3)]),
+    avoiding(all_like(:two_sided(4, 4), diagonal(4, 0), []), diagonal(4, 2) + diagonal(4, 3)),
+  )
+
+  expect graphs.size == 2
+  expect_no_bias(graphs)
+}
+
 // An attempt has too many runs to try them all in the tests below, so they give it these numbers.
 fn expect_one_swap(edit graph: Graph, numbers: [Int]) {
   var left = numbers.reversed()
@@ -118,11 +143,29 @@ test "a long swap can move any number of edges" {
   var graph = with_frozen(Graph.from_edges(shape, before + frozen), frozen.reversed())
   if is_kept_connected { graph.keep_connected() }
 
+  expect_one_swap(edit graph, move_every_edge(shape, count))
+  expect graph.edges() == (after + frozen).sorted()
+}
+
+test "a long swap can move any number of edges past forbidden pairs" {
+  count = each(3..=40)
+  shape = each(Shape.two_sided(count, count), :directed(2 * count), :undirected(2 * count))
+  offset = if shape is :two_sided(_, _) { 0 } else { count }
+  before = diagonal(count, 0).map(((a, b)) => (a, b + offset))
+  after = diagonal(count, 1).map(((a, b)) => (a, b + offset))
+  others = model.possible_edges(shape).filter(pair => not before.has(pair) and not after.has(pair))
+
+  var graph = with_forbidden(Graph.from_edges(shape, before), others)
+  expect_one_swap(edit graph, move_every_edge(shape, count))
+  expect graph.edges() == after
+}
+
+// The numbers that give each of the `count` movable edges the second end of the next.
+fn move_every_edge(shape: Shape, count: Int) -> List<Int> {
   choose_longest = List.filled(count - 2, 0)
   pick_each_edge = List.filled_by(count, n => n).flat_map(n => pick(shape, n))
   trade_with_previous = List.filled_by(count - 1, n => n)
-  expect_one_swap(edit graph, choose_longest + pick_each_edge + trade_with_previous)
-  expect graph.edges() == (after + frozen).sorted()
+  choose_longest + pick_each_edge + trade_with_previous
 }
 
 // The numbers that pick the movable edge at this position, with its ends as they're listed.

@@ -3,7 +3,7 @@ import random
 import runtime
 import sim
 import tasks
-import ./helpers { diagonal, star, with_frozen }
+import ./helpers { diagonal, friends, star, with_forbidden, with_frozen }
 import ./model
 
 fn shuffled(take graph: Graph, attempts: Size, seed: Int) -> List<Edge> {
@@ -118,6 +118,23 @@ test "a shuffle tries no rejected swap again, short or long, while an edge is fr
   var left: List<Int> = each([1, 5, 6].reversed(), [0, 1, 5, 6, 7, 0, 1].reversed())
   expect graph.shuffle(1, _ => left.pop() else fail OutOfNumbers {}) == 0
   expect left.is_empty()
+}
+
+test "a shuffle tries no swap again that a forbidden pair stopped, short or long" {
+  edges = diagonal(each(30, 300), 0)
+  var graph = with_forbidden(Graph.from_edges(:two_sided(edges.size, edges.size), edges), [(5, 6)])
+  var left: List<Int> = each([1, 5, 6].reversed(), [0, 1, 5, 6, 7, 0, 1].reversed())
+  expect graph.shuffle(1, _ => left.pop() else fail OutOfNumbers {}) == 0
+  expect left.is_empty()
+}
+
+test "a pair that's allowed again leaves no trace in a shuffle" {
+  var untouched = friends()
+  untouched.unfreeze((0, 5))
+  var graph = with_forbidden(untouched, [(0, 11)])
+  graph.allow((0, 11))
+  expect shuffled(graph, 1_000, 7) == shuffled(untouched, 1_000, 7)
+  expect numbers_asked_for(graph, 1_000) == numbers_asked_for(untouched, 1_000)
 }
 
 test "a graph that's the only one with its degrees is left as it is" {
