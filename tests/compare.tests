@@ -1,11 +1,11 @@
 // Tests how a comparison makes and measures its samples, and how it fails.
 
-import degrees { BadComparison, Edge, Graph, Shape }
+import degrees { BadComparison, Edge, Graph, Shape, Statistic }
 import random
 import runtime
 import sim
 import tasks
-import ./helpers { count_triangles, friends, star, with_frozen }
+import ./helpers { count_triangles, friends, star, with_forbidden, with_frozen }
 import ./model
 
 test "the network is measured first, then each sample, which meets its conditions" {
@@ -23,6 +23,44 @@ test "the network is measured first, then each sample, which meets its condition
   }
 
   expect report.statistics[0].observed == 12.0 and report.swaps_attempted == 419_580
+}
+
+test "forbidden pairs stay forbidden and unlinked in every sample, beside the other conditions" {
+  unlinked = model.pairs(4, 4).map(((a, b)) => (a, b + 8)).filter(pair => pair != (1, 8))
+  network = with_forbidden(friends(), unlinked)
+  var rng = random.new(2027), calls = 0
+  report = network.compare(999, 420, n => rng.below(n), ["triangles"], graph => {
+    calls += 1
+    edges = graph.edges()
+    expect model.is_connected(12, edges) and edges.has((0, 5))
+    expect model.degrees_of(network.shape, edges) == network.degrees
+    expect unlinked.all(pair => graph.is_forbidden(pair) and not edges.has(pair))
+    [count_triangles(graph)]
+  })
+
+  expect unlinked.size == 15 and calls == 1_000 and report.swaps_made > 0
+}
+
+// Compares two groups of two plants and two pollinators, on the links within the first group.
+fn compare_pollinators(forbidden: [Edge]) -> Statistic {
+  edges = model.pairs(4, 4).filter(((a, b)) => a / 2 == b / 2)
+  network = with_forbidden(Graph.from_edges(:two_sided(4, 4), edges), forbidden)
+  var rng = random.new(2027)
+  report = network.compare(999, 200, n => rng.below(n), ["links"], graph => {
+    expect not forbidden.any(pair => graph.has(pair))
+    [F64(graph.edges().count(((a, b)) => a < 2 and b < 2))]
+  })
+
+  report.statistics[0]
+}
+
+test "a pattern is less surprising once the pairs that can't be linked are forbidden" {
+  free = compare_pollinators([])
+  expect free.observed == 4.0 and 1.9 <= free.mean <= 2.1
+
+  limited = compare_pollinators([(0, 3), (3, 0)])
+  expect limited.observed == 4.0 and 2.3 <= limited.mean <= 2.5
+  expect 0.015 <= limited.upper_p <= 0.07
 }
 
 test "the same numbers give the same report, and the network shuffles as it did before" {

@@ -3,7 +3,7 @@
 import degrees { Comparison, Graph }
 import math
 import random
-import ./helpers { all_like, p_values, report_of, statistic_of }
+import ./helpers { all_like, avoiding, p_values, report_of, statistic_of }
 import ./model
 import ./runs { Run }
 
@@ -114,6 +114,7 @@ test "a fair draw's p-value is x or less with a chance of at most x" {
     (all_like(:directed(3), [(0, 1), (1, 2), (2, 0)], []), 4),
     (all_like(:directed(4), [(0, 1), (1, 2), (2, 3)], [(0, 3)]), 2),
     (all_like(:undirected(4), [(0, 1), (2, 3)], []), 3),
+    (avoiding(all_like(:two_sided(3, 3), [(0, 0), (1, 1), (2, 2)], []), [(0, 1)]), 2),
   )
 
   outcomes = all_outcomes(graphs, samples)
