@@ -45,6 +45,35 @@ fn compare_and_check(graph: Graph, samples: Int, attempts: Size, statistics: Siz
   if "{report}".lines().size != 1 + statistics + report.warnings.size { panic("a line is missing") }
 }
 
+// Left node i is linked to the five right nodes from i on, and forbidden from the next 500.
+fn forbid_a_million(edit rng: random.Rng) {
+  nodes = 2_000
+  edges = List.filled_by(5 * nodes, n => (n / 5, (n / 5 + n % 5) % nodes))
+  var graph = Graph.from_edges(:two_sided(nodes, nodes), edges)
+
+  start = Clock.monotonic()
+  for left in 0..nodes {
+    for shift in 5..505 { graph.forbid((left, (left + shift) % nodes)) }
+  }
+
+  made = graph.shuffle(1_000_000, n => rng.below(n))
+  elapsed = Clock.monotonic() - start
+  Console.print("1000000 forbidden pairs and attempts, {made} swaps: {elapsed.ms()} ms")
+  if elapsed >= 10s { panic("it took 10 seconds or more") }
+  if made <= 100_000 { panic("too few swaps were made") }
+
+  again = Graph.from_edges(graph.shape, graph.edges())
+  if again.degrees != :two_sided(List.filled(nodes, 5), List.filled(nodes, 5)) {
+    panic("a degree changed")
+  }
+
+  if graph.edges().any(((left, right)) => 5 <= (right - left).floor_mod(nodes) < 505) {
+    panic("a forbidden pair was linked")
+  }
+
+  compare_and_check(graph, 1_000, 1_000, 1)
+}
+
 fn main() {
   var rng = random.new(1)
   first = heavy_tailed(1_000_000, edit rng)
@@ -79,4 +108,6 @@ fn main() {
     compare_and_check(graph, 1_000, 30, 1)
     shuffle_and_check(name, graph, 30_000, edit rng)
   }
+
+  forbid_a_million(edit rng)
 }
