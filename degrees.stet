@@ -89,6 +89,10 @@ pub fn build(degrees: Degrees) -> Graph fails Violation uses nothing {
 pub fn build_connected(degrees: [Int]) -> Graph fails Violation uses nothing {
   claim if succeeds { result.degrees is :undirected(list) and list == degrees }
   claim if succeeds { result.is_kept_connected() and result.is_connected() }
+  claim if succeeds {
+    every pair: Edge { not result.is_forbidden(pair) }
+  }
+
   claim succeeds == can_be_connected(degrees)
   claim fails == (check_connected(degrees) is not none)
   claim if fails violation {

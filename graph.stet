@@ -3,6 +3,7 @@
 part compare, forbid, shuffle, swap, proofs/network
 
 import ./connectivity { Network, cut_off_by_links, is_cut_off, joining }
+import ./proofs/counting { fit_in_ints }
 import ./report { Comparison }
 import ./request { Degrees }
 
@@ -59,6 +60,9 @@ pub type Graph {
 }
   claim every edge in @movable { is_possible_edge(@shape, edge) and not @frozen.has(edge) }
   claim every edge in @frozen { is_possible_edge(@shape, edge) }
+  claim every pair in @forbidden {
+    is_possible_edge(@shape, pair) and not @movable.has(pair) and not @frozen.has(pair)
+  }
   claim describes(@shape, @degrees)
   claim has_degrees(@movable.keys() + @frozen.keys(), @degrees)
   // The neighbor lists hold exactly the graph's edges, once at each end.
@@ -77,6 +81,7 @@ pub type Graph {
     @is_kept_connected() == (old self).is_kept_connected()
   }
   claim every method except [freeze, unfreeze] { identical(@frozen, old @frozen) }
+  claim every method except [forbid, allow] { identical(@forbidden, old @forbidden) }
 
 // Makes a graph from the caller's own edges. At first, none is frozen and no pair is forbidden.
 pub fn Graph.from_edges(shape: Shape, edges: [Edge]) -> Graph fails BadEdge {
@@ -297,8 +302,10 @@ pub spec fn Graph.edge_list(self) -> List<Edge> {
   @movable.keys() + @frozen.keys()
 }
 
-// No edge is frozen, and the graph needn't stay connected.
-pub spec fn Graph.is_free(self) -> Bool { @frozen.is_empty() and not @is_kept_connected() }
+// No edge is frozen, no pair is forbidden, and the graph needn't stay connected.
+pub spec fn Graph.is_free(self) -> Bool {
+  @frozen.is_empty() and @forbidden.is_empty() and not @is_kept_connected()
+}
 
 // The same edges are frozen, and the others are the same and in the same order, so that a shuffle
 // would pick the same ones.

@@ -13,6 +13,10 @@ pub fn shuffle_by(edit subject: Graph, attempts: Size, take numbers: List<Int>) 
     if (old subject).is_frozen(edge) { subject.has(edge) and subject.is_frozen(edge) }
   }
 
+  claim every pair: Edge {
+    if (old subject).is_forbidden(pair) { subject.is_forbidden(pair) and not subject.has(pair) }
+  }
+
   claim if (old subject).is_kept_connected() {
     subject.is_kept_connected() and subject.is_connected()
   }
@@ -36,6 +40,12 @@ pub fn compare_by(
   claim before next_answer(sample, _) {
     every edge: Edge {
       if subject.is_frozen(edge) { sample.has(edge) and sample.is_frozen(edge) }
+    }
+  }
+
+  claim before next_answer(sample, _) {
+    every pair: Edge {
+      if subject.is_forbidden(pair) { sample.is_forbidden(pair) and not sample.has(pair) }
     }
   }
 

@@ -73,11 +73,7 @@ fn Graph.rewire(edit self, removed: [Edge], added: [Edge]) fails Rejection {
     fail :disconnects
   }
 
-  prove every edge in added { @shape.has_nodes(edge) } by {
-    prove starting_at(added, edge.0) > 0 and ending_at(added, edge.1) > 0
-    prove starting_at(removed, edge.0) > 0 and ending_at(removed, edge.1) > 0
-  }
-
+  proof ends_are_known(@shape, removed, added)
   proof if @network is not none {
     joined_once(@shape, removed)
     joined_once(@shape, added)
@@ -168,6 +164,16 @@ fn add_edges(shape: Shape, edit set: Set<Edge>, edges: [Edge]) {
     }
 
     set.add(shape.stored_form(edge))
+  }
+}
+
+// Each end of a new edge was an end of a removed one.
+proof fn ends_are_known(shape: Shape, removed: [Edge], added: [Edge]) {
+  require have_same_ends(removed, added), fit_in_ints(removed), fit_in_ints(added)
+  require every edge in removed { shape.has_nodes(edge) }
+  claim every edge in added { shape.has_nodes(edge) } by {
+    prove starting_at(added, edge.0) > 0 and ending_at(added, edge.1) > 0
+    prove starting_at(removed, edge.0) > 0 and ending_at(removed, edge.1) > 0
   }
 }
 
