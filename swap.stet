@@ -172,7 +172,6 @@ proof fn ends_are_known(shape: Shape, removed: [Edge], added: [Edge]) {
   require have_same_ends(removed, added), fit_in_ints(removed), fit_in_ints(added)
   require every edge in removed { shape.has_nodes(edge) }
   claim every edge in added { shape.has_nodes(edge) } by {
-    prove starting_at(added, edge.0) > 0 and ending_at(added, edge.1) > 0
     prove starting_at(removed, edge.0) > 0 and ending_at(removed, edge.1) > 0
   }
 }
