@@ -64,12 +64,25 @@ Nodes are numbered from 0, and an edge is a pair of them. A two-sided graph numb
 | `Graph.from_edges(shape, edges)` | Takes your own graph. It fails on an unknown node, a self-loop or a repeated edge. |
 | `edges()`, `edge_count()`, `has(edge)`, `degrees`, `shape` | Read a graph. The edges come in ascending order. |
 | `freeze(edge)`, `unfreeze(edge)`, `is_frozen(edge)` | Hold an edge in place, or let it go. |
+| `forbid(pair)`, `allow(pair)`, `is_forbidden(pair)` | Keep a pair of nodes unlinked, or let it be linked again. |
 | `keep_connected()`, `is_kept_connected()` | Reject later swaps that would disconnect the graph. It has to be undirected and connected already. |
 | `swap((a, b), (c, d))` | Replaces those edges with `(a, d)` and `(c, b)`, or fails with a `Rejection` that says why. |
 | `shuffle(attempts, below)` | Tries that many random swaps, and returns how many were made. `below(n)` is your random number from 0 to n - 1. |
 | `compare(samples, attempts, below, names, measure)` | Measures the graph and that many shuffled ones, and returns a `Comparison`. `measure(graph)` is your `List<F64>`, with a number for each name. |
 
 A `Violation` prints as a sentence, and also holds the numbers. It's a degree that's out of range, an odd sum, lists whose sizes or sums differ, or the Erdős–Gallai, Fulkerson–Chen–Anstee or Gale–Ryser inequality with the nodes that break it. For a connected graph it may also be an isolated node or too few edges.
+
+## Forbidding pairs
+
+Some links can't exist, as between a plant and a pollinator that are out in different seasons. Forbid those pairs, or a comparison may call a pattern surprising when it only reflects them. Shuffles and comparisons never link a forbidden pair, and it's still forbidden in each sample. That works together with frozen edges and staying connected.
+
+A pair is written as an edge is. An undirected one is the same either way round, and forbidding a directed one says nothing of its opposite. A new graph has none forbidden, and a copy has its own. `check` and `build` know nothing of them, so start from a graph that has none of them as an edge.
+
+- `forbid(pair)` fails with a `BadPair`, and changes nothing, if the pair is an edge now (`:linked`), names a node that the graph doesn't have (`:unknown_node`) or would be a self-loop (`:self_loop`). Forbidding a pair twice is the same as once.
+- `allow(pair)` never fails, and does nothing if the pair isn't forbidden.
+- A `swap` that would link a forbidden pair fails with the `Rejection` `:forbidden(pair)`, unless it's told of another fault that it has.
+
+An attempt looks its new edges up in a hash set, so it doesn't go through the forbidden pairs. Forbidding a million pairs and then making a million attempts takes about a second.
 
 ## Comparing a graph with shuffled ones
 
@@ -96,13 +109,13 @@ A `Warning` is `:no_swaps`, or `:correlated(name)` where the correlation exceeds
 
 ## How long to shuffle
 
-In the long run, every graph that meets your conditions is equally likely. So that all of them can be reached, a shuffle also turns directed triangles round and, while any edge is frozen, sometimes exchanges ends among three or more edges.
+In the long run, every graph that meets your conditions is equally likely. So that all of them can be reached, a shuffle also turns directed triangles round and, while any edge is frozen or any pair is forbidden, sometimes exchanges ends among three or more edges.
 
-No number of attempts is known to be enough for every graph. It's usual to make 10 to 100 for each edge. Dense graphs and many frozen edges need more. So look at how many swaps were made, and check that your statistic has settled, as a comparison's warnings help you to. Fix the number of attempts before you sample, since stopping after a number of *successful* swaps is biased.
+No number of attempts is known to be enough for every graph. It's usual to make 10 to 100 for each edge. Dense graphs need more, and so do those with many frozen edges or forbidden pairs. So look at how many swaps were made, and check that your statistic has settled, as a comparison's warnings help you to. Fix the number of attempts before you sample, since stopping after a number of *successful* swaps is biased.
 
 Those checks can miss a change that swaps of two edges can't make. It may stay unmade while other swaps succeed, and your samples then lean toward the graph that you began with. With m movable edges:
 - Turning one particular directed triangle takes about m²/3 attempts. In one graph of 5,000 edges, 100 attempts for each edge turned its triangle in 5% of samples, where half would be fair, though most attempts made a swap.
-- One particular exchange of k edges, past frozen ones, can take mᵏ attempts or more. That matters in small graphs too. With six nodes on each side and 24 of 30 edges frozen, the only possible change can take 1.5 million.
+- One particular exchange of k edges, past frozen edges or forbidden pairs, can take mᵏ attempts or more. That matters in small graphs too. With six nodes on each side and 24 of 30 edges frozen, the only possible change can take 1.5 million, and so it can with six edges and 24 pairs forbidden.
 
 On one core, a graph of two million edges takes under half a second to build, or two seconds if it's directed, and about 0.5 µs for each attempt. Staying connected takes a search for each swap: about 8 µs with 100,000 well-linked nodes. In a ring or a tree, that search can cover the whole graph, so a shuffle's time grows with the square of the size, or a little faster. Ten attempts for each edge take 11 seconds for a ring of 10,000, and five minutes for one of 40,000. A swap at a hub also takes time in proportion to the hub's degree. Memory is used for every node, even one with no edge, so number them without large gaps.
 
@@ -116,10 +129,12 @@ Proved, for calls that return:
 - A list passes only if it meets the textbook's conditions: the sizes, the ranges, the parity or sums, and the inequality at every k. For the two `_connected` calls, it also has enough edges and no isolated node.
 - `build` and `build_connected` fail exactly when `check` and `check_connected` give a `Violation`, and with the same one.
 - A frozen edge stays in the graph through every swap and shuffle.
+- A forbidden pair is never an edge, and it stays forbidden until it's allowed. A graph from `from_edges`, `build` or `build_connected` has none.
+- `forbid` accepts exactly the pairs that could be edges and aren't. Otherwise it gives a true reason, and changes nothing. It and `allow` affect just the pair named, and change no edge.
 - `keep_connected` accepts exactly the undirected graphs that are connected, and such a graph stays connected through every swap and shuffle. Connected means that its nodes can't be split into two groups with no edge between them.
 - A rejected swap changes no edge. One that's made changes just the two edges named.
-- A swap is made exactly when it names two different edges that are there and not frozen, its new edges are neither self-loops nor there already, and it wouldn't disconnect a graph that's kept connected. Otherwise its `Rejection` gives a true reason, and any edge that it names has that fault.
-- Every graph that a comparison measures has your graph's shape, degrees and frozen edges, and is connected if yours is kept so. A comparison that succeeds has called the measure exactly N + 1 times.
+- A swap is made exactly when it names two different edges that are there and not frozen, its new edges aren't self-loops, forbidden or there already, and it wouldn't disconnect a graph that's kept connected. Otherwise its `Rejection` gives a true reason, and any edge that it names has that fault.
+- Every graph that a comparison measures has your graph's shape, degrees and frozen edges, has its forbidden pairs still forbidden and unlinked, and is connected if yours is kept so. A comparison that succeeds has called the measure exactly N + 1 times.
 - Fewer than two samples, no names or a repeated name is refused before anything is measured or drawn. A wrong count or a number that isn't finite is reported only if the measure's latest answer had that fault.
 - The counts behind the upper and lower p-values take in your graph and every sample that's at least as extreme, and Holm's correction never lowers a count. In any chain, at most k graphs have k or fewer at or above them, and the same below. The rest of the promise about p-values is only tested: that your graph is as likely to be any one of its chain, and the step from those counts to the report.
 
@@ -137,9 +152,10 @@ Only tested, against a list of all graphs of up to six nodes (four if directed, 
 - A shuffle can reach every graph that meets the conditions, and favors none. That's tested on small graphs alone, by sampling and by working out an attempt's exact odds from every possible run of random numbers. The exact odds cover swaps of up to four edges. That longer ones can be made, of up to 40 edges, is tested on one family of graphs of each kind, and that any edge or triangle can be picked, on graphs of about 1,000 edges.
 - A shuffle makes every attempt, counts the ones that changed the graph, and passes on a failure of your random numbers.
 - A shuffle doesn't try a rejected swap again, in graphs of up to 3,000 edges.
+- While no pair is forbidden, a seed gives the graphs and reports that it gave before pairs could be. That's tested on a few recorded runs.
 
 Only tested, for comparisons:
 - A p-value doesn't overstate surprise. That's tested by the exact odds of chains of up to five small graphs, of each kind, and on 4,000 random graphs of 40 nodes.
 - The chain's order, and the report's numbers, against plain versions on random inputs. Ties, very large and small values, the warnings, the table and the failures are tested on examples.
 
-test/large.stet builds, shuffles and compares graphs of a million nodes, and prints the times. test/readme.sh runs the example above from another project, and proves that project.
+test/large.stet builds, shuffles and compares graphs of a million nodes, and one with a million forbidden pairs, and prints the times. test/readme.sh runs the example above from another project, and proves that project.
