@@ -125,18 +125,20 @@ Proved, for calls that return:
 - Every graph's edges give each node exactly the degree in `degrees`, and no swap or shuffle changes those, whatever random numbers it's given.
 - No graph has a self-loop, a repeated edge or an edge to an unknown node.
 - `from_edges` accepts exactly the lists that have none of those, and its graph has just the edges given. Otherwise it names an edge that has the fault.
-- A list is refused only if no graph fits it, or for the two `_connected` calls, no connected graph. The `Violation` is true of the list, and its numbers are those of the textbook's formula.
-- A list passes only if it meets the textbook's conditions: the sizes, the ranges, the parity or sums, and the inequality at every k. For the two `_connected` calls, it also has enough edges and no isolated node.
+- A list of degrees is refused only if no graph fits it, or for the two `_connected` calls, no connected graph. The list really breaks the rule that its `Violation` names, and the numbers in it are right.
+- A list of degrees is accepted only if it meets the textbook conditions for a graph to exist: its sizes, ranges and parity or sums are right, and its inequality holds for every group of highest-degree nodes. For the two `_connected` calls, it also has enough edges and no isolated node.
 - `build` and `build_connected` fail exactly when `check` and `check_connected` give a `Violation`, and with the same one.
 - A frozen edge stays in the graph through every swap and shuffle.
 - A forbidden pair is never an edge, and it stays forbidden until it's allowed. A graph from `from_edges`, `build` or `build_connected` has none.
 - `forbid` accepts exactly the pairs that could be edges and aren't. Otherwise it gives a true reason, and changes nothing. It and `allow` affect just the pair named, and change no edge.
-- `keep_connected` accepts exactly the undirected graphs that are connected, and such a graph stays connected through every swap and shuffle. Connected means that its nodes can't be split into two groups with no edge between them.
+- `keep_connected` accepts exactly the undirected graphs that are connected. Once it has accepted a graph, or `build_connected` has built one, that graph stays connected through every swap and shuffle. Connected means that its nodes can't be split into two groups with no edge between them.
 - A rejected swap changes no edge. One that's made changes just the two edges named.
 - A swap is made exactly when it names two different edges that are there and not frozen, its new edges aren't self-loops, forbidden or there already, and it wouldn't disconnect a graph that's kept connected. Otherwise its `Rejection` gives a true reason, and any edge that it names has that fault.
 - Every graph that a comparison measures has your graph's shape, degrees and frozen edges, has its forbidden pairs still forbidden and unlinked, and is connected if yours is kept so. A comparison that succeeds has called the measure exactly N + 1 times.
-- Fewer than two samples, no names or a repeated name is refused before anything is measured or drawn. A wrong count or a number that isn't finite is reported only if the measure's latest answer had that fault.
-- The counts behind the upper and lower p-values take in your graph and every sample that's at least as extreme, and Holm's correction never lowers a count. In any chain, at most k graphs have k or fewer at or above them, and the same below. The rest of the promise about p-values is only tested: that your graph is as likely to be any one of its chain, and the step from those counts to the report.
+- A comparison with fewer than two samples, no names or a repeated name is refused before anything is measured or drawn. Your measure is blamed for a wrong count, or a number that isn't finite, only if its latest answer had that fault.
+- The count behind an upper or lower p-value includes your graph and every sample that's at least as extreme. Counted that way, at most k of a chain's graphs can rank in its top k, and at most k in its bottom k, even with ties. Holm's correction never lowers a count.
+
+These proofs don't show that a shuffle is fair, or even that it moves an edge. Nor do they show that a report's numbers are right, that Holm's correction is large enough, or that a p-value never overstates surprise. All of that is only tested, as listed below.
 
 The compiler also checks that a comparison can't change your graph, and that building, shuffling and comparing use no clock, file or random numbers of their own.
 
@@ -144,7 +146,7 @@ Checked on every call, with a panic if it's false:
 - A built graph has the degrees that were asked for, and one from `build_connected` is connected.
 - Each of your random numbers is in range.
 
-No proof says that a call returns. That those conditions are enough for a graph to exist is a known theorem, which isn't proved here, and nor is the construction. If either were wrong, `build` would panic, and not give a wrong graph.
+No proof says that a call returns. It's a known theorem that a graph exists for every list that meets the textbook conditions, but neither that nor the code that builds the graph is proved here. If either were wrong, `build` would panic, and not give a wrong graph.
 
 Only tested, against a list of all graphs of up to six nodes (four if directed, three by four if two-sided), or a part of that list, and on larger random graphs:
 - Every impossible list is refused, and every other list is built without a panic. For undirected graphs of up to ten nodes, the number of lists that are built is also checked against the known counts.
