@@ -23,3 +23,28 @@ README.md names both of these gaps, and neither breaks a rule, but each could hu
 2. **Memory goes by the highest node number.** `from_edges` with two edges takes 760 MB for 100 million nodes. For 10¹⁵ nodes, as when database ids are used as node numbers, it ends the program for lack of memory, and doesn't return a failure. To decide: is the README's advice to number nodes without gaps enough?
 
 Two other named gaps are as described, and need no decision. Ten attempts for each edge of a connected ring of 40,000 took 157 seconds, and the owner has already said that staying connected has no promised speed. A comparison whose total of attempts doesn't fit in an Int panics, but no run that makes so many could finish.
+
+## 2027-01-07, a second review, of commit 5b24e24
+
+No bug was found. This one looked where the review above didn't, and its two questions are still open.
+
+### What was tried
+All of it ran in separate projects that import the package.
+- **Mixed calls.** 6,000 graphs of every kind, of up to eight nodes (eight a side if two-sided), each given a random run of freezes, forbids, their undoing, `keep_connected`, swaps, shuffles and comparisons. Some named nodes just out of range or at the ends of an Int, and some sources of numbers were stuck on one end or failed partway. After each of about 675,000 calls the graph agreed with a model in Python, and 260,000 measured graphs met their conditions. Only seven of the direct swaps were rejected for disconnecting, so this says little about that.
+- **Other callers.** A comparison inside a measure, a measure that writes a file, a source that fails with the package's own `Rejection`, and 32 comparisons of one graph in tasks, which gave the same samples as one after another. Those projects prove, and so does one with claims of its own about a shuffle, under `must only panic explicitly`.
+- **Time and memory.** An attempt took 0.1 to 0.4 µs at 36 sizes around those where a hash set might grow, with node numbers 65,536 apart, and all through 160 million attempts. Forbidding and allowing four million pairs three times left no trace in a shuffle. Directed lists of two million nodes, sorted either way, and a tree of that size each built in under two seconds. With two million edges, 20,000 samples took no more memory to speak of than 10.
+
+### For the owner to decide
+Neither breaks a rule, but each could hurt a user.
+
+1. **Rounding in a measure can be reported as a strong pattern, if the true value is near 0.** The rule for ties goes by the values' own size, as the ticket asked, so it allows for no rounding there.
+   - Input: `build` an undirected graph of 3,600 nodes, where node i has degree 1 + i mod 9. Add up 1/degree(a) + 1/degree(b) over `edges()`, which is exactly 3,600 in every graph with those degrees. Compare on that sum, and on the sum less 3,600, by 999 samples and 10 attempts for each edge.
+   - A fair answer: neither can vary, so every p-value is 1.
+   - What it did: that, for the sum. For the sum less 3,600, each of five runs gave a z-score over 8, an upper p-value of 0.001 and no warning. The only sign is that the observed value is 1.5e-10. Someone who measures a difference from an expected value, not knowing that the degrees fix it, could report that as a finding.
+   - To decide: should a caller be able to say how small a difference is a tie, or should the README tell them to round such a statistic?
+2. **The first question above isn't only about forbidden pairs.** README.md names these slow changes too, and a comparison misses them in the same way. In each input, ten groups have two equally likely forms, so the observed value has a chance of 1 in 1,024.
+   - Frozen edges: take that question's graph, with its 18,840 forbidden pairs linked and frozen instead. With the same samples and attempts, all five runs gave a deviation of 0, every p-value 1 and no warning, while 77% of the attempts made a swap.
+   - No conditions at all: a directed graph of 3,030 nodes. Nodes 0 to 29 form ten triangles 3i→3i+1→3i+2→3i, and each points to every node above its own triangle. Each of the other 3,000 points to the next three round a ring of them. It's compared on the number of edges 3i→3i+1 with i below 10, by 99 samples and 10 attempts for each edge. Three runs of five gave a deviation of 0, every p-value 1 and no warning, and the other two warned. Under 1% of the attempts made a swap.
+   - To decide: the same as there. A warning for a statistic that never changed would flag all of these runs, and a remedy for forbidden pairs alone would not.
+
+One more named gap is as described, and needs no decision. In a graph that's kept connected, with ten hubs and 80,000 leaves, ten attempts for each edge took 74 seconds, and the owner has said that this has no promised speed.
