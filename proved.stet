@@ -2,6 +2,7 @@
 
 import ./graph { BadComparison, Edge, Graph }
 import ./report { Comparison }
+import ./significance { are_tied }
 
 pub data OutOfNumbers {}
 
@@ -73,6 +74,19 @@ pub fn compare_by(
   claim if fails BadComparison(:not_finite(name)) {
     last next_answer returned values
       and any at, value in values { names.get(at) == name and not value.is_finite() }
+  }
+
+  // A statistic in which no sample differs from the given graph never passes for "no pattern".
+  claim if succeeds {
+    every statistic in result.statistics {
+      if statistic.sampled.all(value => are_tied(value, statistic.observed)) {
+        if result.swaps_made == 0 {
+          result.warnings.has(:no_swaps)
+        } else {
+          result.warnings.has(:never_changed(statistic.name))
+        }
+      }
+    }
   }
 
   subject.compare(

@@ -41,6 +41,8 @@ pub type Warning =
   | no_swaps
   // Successive samples of this statistic are alike, so the shuffles were too short.
   | correlated(name: Text)
+  // Swaps were made, but every sample of this statistic ties with the observed value.
+  | never_changed(name: Text)
 
 Warning is Shown {
   fn text(self) -> Text {
@@ -48,6 +50,10 @@ Warning is Shown {
       :no_swaps => "No swap was made, so every sample is the given graph."
       :correlated(name) => {
         "Successive samples of \"{name}\" are correlated, so the shuffles were too short."
+      }
+      :never_changed(name) => {
+        "The statistic \"{name}\" never changed, so either the conditions fix it or the shuffles "
+          + "were too short to change it."
       }
     }
   }

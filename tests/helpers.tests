@@ -64,12 +64,12 @@ pub fn star(leaves: Size) -> Graph {
 
 // Compares a graph by a measure that ignores it. Each list has one statistic's values, the observed
 // one first. The given graph is put first in the chain, so the samples stay in that order.
-pub fn report_of(names: [Text], values: [List<F64>]) -> Comparison {
+pub fn report_of(names: [Text], values: [List<F64>], attempts: Size = 4) -> Comparison {
   var rng = random.new(1), is_place_drawn = false, calls = 0
   graph = Graph.from_edges(:two_sided(2, 2), [(0, 0), (1, 1)])
   graph.compare(
     values[0].size - 1,
-    4,
+    attempts,
     n => if replace(edit is_place_drawn, true) { rng.below(n) } else { 0 },
     names,
     _ => {

@@ -1,8 +1,10 @@
 // Tests that a report warns of a statistic whose numbers could mislead.
 
-import degrees { Comparison, Graph }
+import degrees { Comparison, Graph, Statistic, Warning }
 import random
-import ./helpers { count_triangles, diagonal, friends, p_values, with_forbidden, with_frozen }
+import ./helpers {
+  count_triangles, diagonal, friends, p_values, report_of, with_forbidden, with_frozen,
+}
 import ./model
 
 fn sentences(report: Comparison) -> List<Text> { report.warnings.map(warning => "{warning}") }
@@ -45,4 +47,49 @@ test "a statistic that the degrees fix is warned of, and one that varies beside 
   })
 
   expect sentences(report) is [only] and only.starts_with(`The statistic "edges" never changed`)
+}
+
+// The warnings that README.md calls for, in its order.
+fn plain_warnings(report: Comparison) -> List<Warning> {
+  var warnings = List<Warning>()
+  if report.swaps_made == 0 { warnings.push(:no_swaps) }
+  for statistic in report.statistics {
+    Statistic { name, observed, sampled, correlation, .. } = statistic
+    differing = sampled.count(value => {
+      (value - observed).abs() > 1e-12 * max(value.abs(), observed.abs())
+    })
+
+    if correlation is some(r) and r > 0.1 and r > 3.0 / F64(sampled.size).sqrt() {
+      warnings.push(:correlated(name))
+    }
+
+    if report.swaps_made > 0 and differing == 0 { warnings.push(:never_changed(name)) }
+  }
+
+  warnings
+}
+
+// Values that change never, seldom or often, by steps on either side of a tie.
+fn drawn_values(count: Size, edit rng: random.Rng) -> List<F64> {
+  base = pick([0.0, 1e-9, 1.0, -1_000.0, 1e6, -1e300], edit rng)
+  step = pick([1e-300, 7e-13, 7e-10, 1.0, 8e307], edit rng)
+  chance = pick([0.0, 0.05, 1.0], edit rng)
+  var value = base
+  List.filled_by(count, _ => {
+    if rng.chance(chance) { value = base + step * F64(rng.below(3) - 1) }
+    value
+  })
+}
+
+fn pick(choices: [F64], edit rng: random.Rng) -> F64 { choices[rng.below(choices.size)] }
+
+test "a report has just the warnings that its values call for, in order" (seed: Int) {
+  var rng = random.new(seed)
+  places = rng.between(3, 60)
+  names = List.filled_by(20, n => "{20 - n}")
+  values = names.map(_ => drawn_values(places, edit rng))
+  for attempts in [0, 1, 30] {
+    report = report_of(names, values, attempts)
+    expect report.warnings == plain_warnings(report)
+  }
 }
