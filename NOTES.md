@@ -14,6 +14,7 @@ None.
 8. A p-value never overstates surprise, however short the shuffles. If my graph is itself a fair draw from those that meet its conditions, a p-value is x or less with a chance of at most x.
 9. Every sample in a comparison meets all my graph's conditions, and my graph is left as it was, even after a failure.
 10. A pair that I forbade is never an edge, in my graph or in any sample, until I allow it again.
+11. If no sample differs from my graph in a statistic, beyond a tie, the report has a warning that covers it.
 
 ## Other rules
 - A shuffle has to be fair only in the long run, and staying connected has no promised speed.
@@ -34,6 +35,5 @@ None.
 - A comparison that has several faults is told the first of these: too few samples, no names, a repeated name. Names are compared exactly. A wrong count of numbers is told before one that isn't finite, and of several such numbers, the first is named.
 - A comparison's attempts are N times those of one shuffle, even if fewer than two edges can move. Shuffles of no attempts are allowed. A total that doesn't fit in an Int panics.
 - In the correlation, the two samples on either side of the given graph count as successive.
-- The warning that no swap was made comes first, and the others follow in the order of the names.
 - The table rounds p-values up, to four significant digits, so that a printed one doesn't overstate surprise either. Other numbers are rounded to the nearest, and keep their whole part and at least four significant digits. The observed value and the mean keep at least as many places as the deviation.
 - A deviation or a z-score that's too large for an F64 is infinite.

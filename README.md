@@ -103,7 +103,17 @@ A `Comparison` has your graph's `place` from 0, `swaps_made`, `swaps_attempted`,
 
 Two values tie if they differ by at most 10⁻¹² times the larger magnitude, and a sample that ties with the observed value counts in both tails. If the least and greatest samples tie, the deviation is 0, and the z-score and correlation are none.
 
-A `Warning` is `:no_swaps`, or `:correlated(name)` where the correlation exceeds both 0.1 and 3/√N, which calls for more attempts. A report prints as a table, with its p-values rounded up, and then the warnings as sentences.
+| `Warning` | When it's given | What it means |
+|-|-|-|
+| `:no_swaps` | No swap was made. | Every sample is your graph. |
+| `:correlated(name)` | The correlation exceeds both 0.1 and 3/√N. | The shuffles need more attempts. |
+| `:never_changed(name)` | Some swap was made, and yet every sample ties with the observed value. | Either the conditions fix the statistic, or the shuffles were too short to change it. |
+
+`:no_swaps` comes first, and the others follow in the order of the names. For one statistic, `:correlated` comes first.
+
+A statistic can be partly stuck with no warning. If one part of it varies freely, and another waits on a change that the shuffles seldom make (see "How long to shuffle"), its samples look settled and still lean toward your graph.
+
+A report prints as a table, with its p-values rounded up, and then the warnings as sentences.
 
 `compare` fails with a `BadComparison` for fewer than two samples, no names or a repeated name, or if the measure returns the wrong count of numbers or one that isn't finite. A failure of `measure` or `below` is passed on.
 
@@ -136,6 +146,7 @@ Proved, for calls that return:
 - A swap is made exactly when it names two different edges that are there and not frozen, its new edges aren't self-loops, forbidden or there already, and it wouldn't disconnect a graph that's kept connected. Otherwise its `Rejection` gives a true reason, and any edge that it names has that fault.
 - Every graph that a comparison measures has your graph's shape, degrees and frozen edges, has its forbidden pairs still forbidden and unlinked, and is connected if yours is kept so. A comparison that succeeds has called the measure exactly N + 1 times.
 - A comparison with fewer than two samples, no names or a repeated name is refused before anything is measured or drawn. Your measure is blamed for a wrong count, or a number that isn't finite, only if its latest answer had that fault.
+- If all of a statistic's samples in a report tie with its observed value, the report has `:no_swaps` if it counts no swap, and otherwise `:never_changed` with that name. Which values tie is only tested.
 - The count behind an upper or lower p-value includes your graph and every sample that's at least as extreme. Counted that way, at most k of a chain's graphs can rank in its top k, and at most k in its bottom k, even with ties. Holm's correction never lowers a count.
 
 These proofs don't show that a shuffle is fair, or even that it moves an edge. Nor do they show that a report's numbers are right, that Holm's correction is large enough, or that a p-value never overstates surprise. All of that is only tested, as listed below.
@@ -158,6 +169,6 @@ Only tested, against a list of all graphs of up to six nodes (four if directed, 
 
 Only tested, for comparisons:
 - A p-value doesn't overstate surprise. That's tested by the exact odds of chains of up to five small graphs, of each kind, and on 4,000 random graphs of 40 nodes.
-- The chain's order, and the report's numbers, against plain versions on random inputs. Ties, very large and small values, the warnings, the table and the failures are tested on examples.
+- The chain's order, the report's numbers, and just which warnings it has and in what order, against plain versions on random inputs. Ties, very large and small values, the table and the failures are tested on examples.
 
 test/large.stet builds, shuffles and compares graphs of a million nodes, and one with a million forbidden pairs, and prints the times. test/readme.sh runs the example above from another project, and proves that project.

@@ -3,7 +3,7 @@
 part printing
 
 import unicode { Align }
-import ./significance { Tails }
+import ./significance { Tails, are_tied }
 import ./spread { Spread }
 
 pub data Comparison {
@@ -89,8 +89,16 @@ pub fn Comparison.of(
   })
 
   var warnings: List<Warning> = if swaps_made == 0 { [:no_swaps] } else { [] }
-  for statistic in statistics {
+  for done, statistic in statistics {
+    invariant warnings.has(:no_swaps) == (swaps_made == 0)
+    invariant every earlier in statistics[..done] {
+      swaps_made == 0 or earlier.has_changed() or warnings.has(:never_changed(earlier.name))
+    }
+
     if statistic.is_correlated() { warnings.push(:correlated(statistic.name)) }
+    if swaps_made != 0 and not statistic.has_changed() {
+      warnings.push(:never_changed(statistic.name))
+    }
   }
 
   Comparison { place, swaps_made, swaps_attempted, statistics, warnings }
@@ -100,3 +108,5 @@ pub fn Comparison.of(
 fn Statistic.is_correlated(self) -> Bool {
   @correlation is some(correlation) and correlation > max(0.1, 3.0 / F64(@sampled.size).sqrt())
 }
+
+fn Statistic.has_changed(self) -> Bool { not @sampled.all(value => are_tied(value, @observed)) }

@@ -8,6 +8,7 @@ test "a report prints as a table, with a line for each statistic" {
     statistic  observed  mean  deviation  z-score  upper p  lower p  two-sided p  corrected p  correlation
     triangles        10     4      4.082     1.47      0.4        1          0.8            1         0.04
     größe          0.25  0.25          0        -        1        1            1            1            -
+    The statistic "größe" never changed, so either the conditions fix it or the shuffles were too short to change it.
     """
 }
 
