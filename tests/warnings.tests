@@ -49,6 +49,26 @@ test "a statistic that the degrees fix is warned of, and one that varies beside 
   expect sentences(report) is [only] and only.starts_with(`The statistic "edges" never changed`)
 }
 
+// Each node adds up to 1 over its edges, so only rounding keeps this sum from being 3,600.
+test "rounding that looks like a strong pattern is warned of" {
+  set_time_limit(120s)
+  list = List.filled_by(3_600, node => 1 + node % 9)
+  names: List<Text> = ["sum", "excess", "rounded"]
+  var rng = random.new(2027)
+  report = degrees.build(:undirected(list)).compare(99, 90_000, n => rng.below(n), names, graph => {
+    var sum = 0.0
+    for (a, b) in graph.edges() { sum += 1.0 / F64(list[a]) + 1.0 / F64(list[b]) }
+    [sum, sum - 3_600.0, ((sum - 3_600.0) * 1e6).round() / 1e6]
+  })
+
+  expect report.statistics[1].upper_p == 0.01
+  expect report.warnings.size == 3
+  expect report.warnings[0] == :never_changed("sum")
+  expect sentences(report)[1]
+    == `The differences in "excess" are so small that they may be only rounding.`
+  expect report.warnings[2] == :never_changed("rounded")
+}
+
 // The warnings that README.md calls for, in its order.
 fn plain_warnings(report: Comparison) -> List<Warning> {
   var warnings = List<Warning>()
