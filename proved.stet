@@ -89,6 +89,16 @@ pub fn compare_by(
     }
   }
 
+  // Nor do differences that are as small as rounding pass for a pattern.
+  claim if succeeds {
+    every statistic in result.statistics {
+      if are_all_close([statistic.observed] + statistic.sampled) {
+        statistic.sampled.all(value => are_tied(value, statistic.observed))
+          or result.warnings.has(:maybe_rounding(statistic.name))
+      }
+    }
+  }
+
   subject.compare(
     samples,
     attempts,
@@ -104,6 +114,10 @@ fn next_number(edit numbers: List<Int>) -> Int fails OutOfNumbers {
 
 fn next_answer(_sample: Graph, edit answers: List<List<F64>>) -> List<F64> fails OutOfNumbers {
   answers.pop() else fail OutOfNumbers {}
+}
+
+spec fn are_all_close(values: [F64]) -> Bool {
+  every a in values { every b in values { a - b <= 1e-8 } }
 }
 
 // In any chain, at most k of the graphs have k or fewer at or above them, and the same below. So if

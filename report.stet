@@ -43,6 +43,8 @@ pub type Warning =
   | correlated(name: Text)
   // Swaps were made, but every sample of this statistic ties with the observed value.
   | never_changed(name: Text)
+  // This statistic changed, but by so little that it may be only the measure's rounding.
+  | maybe_rounding(name: Text)
 
 Warning is Shown {
   fn text(self) -> Text {
@@ -54,6 +56,9 @@ Warning is Shown {
       :never_changed(name) => {
         "The statistic \"{name}\" never changed, so either the conditions fix it or the shuffles "
           + "were too short to change it."
+      }
+      :maybe_rounding(name) => {
+        "The differences in \"{name}\" are so small that they may be only rounding."
       }
     }
   }

@@ -84,15 +84,20 @@ fn plain_warnings(report: Comparison) -> List<Warning> {
     }
 
     if report.swaps_made > 0 and differing == 0 { warnings.push(:never_changed(name)) }
+
+    values = [observed] + sampled
+    if differing > 0 and values.all(a => values.all(b => a - b <= 1e-8)) {
+      warnings.push(:maybe_rounding(name))
+    }
   }
 
   warnings
 }
 
-// Values that change never, seldom or often, by steps on either side of a tie.
+// Values that change never, seldom or often, by steps on either side of a tie and of rounding.
 fn drawn_values(count: Size, edit rng: random.Rng) -> List<F64> {
   base = pick([0.0, 1e-9, 1.0, -1_000.0, 1e6, -1e300], edit rng)
-  step = pick([1e-300, 7e-13, 7e-10, 1.0, 8e307], edit rng)
+  step = pick([1e-300, 7e-13, 7e-10, 5e-9, 7e-9, 2e-8, 1.0, 8e307], edit rng)
   chance = pick([0.0, 0.05, 1.0], edit rng)
   var value = base
   List.filled_by(count, _ => {
