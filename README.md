@@ -108,10 +108,13 @@ Two values tie if they differ by at most 10⁻¹² times the larger magnitude, a
 | `:no_swaps` | No swap was made. | Every sample is your graph. |
 | `:correlated(name)` | The correlation exceeds both 0.1 and 3/√N. | The shuffles need more attempts. |
 | `:never_changed(name)` | Some swap was made, and yet every sample ties with the observed value. | Either the conditions fix the statistic, or the shuffles were too short to change it. |
+| `:maybe_rounding(name)` | Some sample doesn't tie with the observed value, and yet the greatest and least of all N + 1 values differ by at most 10⁻⁸. | The differences may be only rounding in your measure, however small the p-value. |
 
 `:no_swaps` comes first, and the others follow in the order of the names. For one statistic, `:correlated` comes first.
 
 A statistic can be partly stuck with no warning. If one part of it varies freely, and another waits on a change that the shuffles seldom make (see "How long to shuffle"), its samples look settled and still lean toward your graph.
+
+Rounding that's larger than 10⁻⁸ goes unwarned, and the values can't tell rounding from a statistic that's really tiny. So in your measure, round a noisy statistic to the places that you trust, and scale up a tiny one.
 
 A report prints as a table, with its p-values rounded up, and then the warnings as sentences.
 
@@ -146,7 +149,7 @@ Proved, for calls that return:
 - A swap is made exactly when it names two different edges that are there and not frozen, its new edges aren't self-loops, forbidden or there already, and it wouldn't disconnect a graph that's kept connected. Otherwise its `Rejection` gives a true reason, and any edge that it names has that fault.
 - Every graph that a comparison measures has your graph's shape, degrees and frozen edges, has its forbidden pairs still forbidden and unlinked, and is connected if yours is kept so. A comparison that succeeds has called the measure exactly N + 1 times.
 - A comparison with fewer than two samples, no names or a repeated name is refused before anything is measured or drawn. Your measure is blamed for a wrong count, or a number that isn't finite, only if its latest answer had that fault.
-- If all of a statistic's samples in a report tie with its observed value, the report has `:no_swaps` if it counts no swap, and otherwise `:never_changed` with that name. Which values tie is only tested.
+- If all of a statistic's samples in a report tie with its observed value, the report has `:no_swaps` if it counts no swap, and otherwise `:never_changed` with that name. If they don't all tie with it, and no two of its values differ by more than 10⁻⁸, the report has `:maybe_rounding` with that name. Which values tie is only tested.
 - The count behind an upper or lower p-value includes your graph and every sample that's at least as extreme. Counted that way, at most k of a chain's graphs can rank in its top k, and at most k in its bottom k, even with ties. Holm's correction never lowers a count.
 
 These proofs don't show that a shuffle is fair, or even that it moves an edge. Nor do they show that a report's numbers are right, that Holm's correction is large enough, or that a p-value never overstates surprise. All of that is only tested, as listed below.

@@ -1,7 +1,7 @@
 // This file is only here for its proofs, and the package's users can't import it.
 
 import ./graph { BadComparison, Edge, Graph }
-import ./report { Comparison }
+import ./report { Comparison, are_all_close }
 import ./significance { are_tied }
 
 pub data OutOfNumbers {}
@@ -114,10 +114,6 @@ fn next_number(edit numbers: List<Int>) -> Int fails OutOfNumbers {
 
 fn next_answer(_sample: Graph, edit answers: List<List<F64>>) -> List<F64> fails OutOfNumbers {
   answers.pop() else fail OutOfNumbers {}
-}
-
-spec fn are_all_close(values: [F64]) -> Bool {
-  every a in values { every b in values { a - b <= 1e-8 } }
 }
 
 // In any chain, at most k of the graphs have k or fewer at or above them, and the same below. So if

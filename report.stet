@@ -6,6 +6,10 @@ import unicode { Align }
 import ./significance { Tails, are_tied }
 import ./spread { Spread }
 
+// Values that span no more than this may differ only by rounding. A tie goes by the values' own
+// size, so it allows for none near 0.
+const rounding_span = 1e-8
+
 pub data Comparison {
   // Where the given graph stands in the chain, which is how many samples come before it.
   place: Int,
@@ -100,10 +104,16 @@ pub fn Comparison.of(
       swaps_made == 0 or earlier.has_changed() or warnings.has(:never_changed(earlier.name))
     }
 
+    invariant every earlier in statistics[..done] {
+      if earlier.may_be_rounding() { warnings.has(:maybe_rounding(earlier.name)) }
+    }
+
     if statistic.is_correlated() { warnings.push(:correlated(statistic.name)) }
     if swaps_made != 0 and not statistic.has_changed() {
       warnings.push(:never_changed(statistic.name))
     }
+
+    if statistic.may_be_rounding() { warnings.push(:maybe_rounding(statistic.name)) }
   }
 
   Comparison { place, swaps_made, swaps_attempted, statistics, warnings }
@@ -115,3 +125,17 @@ fn Statistic.is_correlated(self) -> Bool {
 }
 
 fn Statistic.has_changed(self) -> Bool { not @sampled.all(value => are_tied(value, @observed)) }
+
+fn Statistic.may_be_rounding(self) -> Bool {
+  claim if are_all_close([@observed] + @sampled) { result == @has_changed() }
+
+  least = @sampled.min() else panic("there are no samples")
+  greatest = @sampled.max() else panic("there are no samples")
+  @has_changed() and max(greatest, @observed) - min(least, @observed) <= rounding_span
+}
+
+pub spec fn are_all_close(values: [F64]) -> Bool {
+  every a in values {
+    every b in values { a - b <= 1e-8 }
+  }
+}

@@ -79,6 +79,12 @@ pub fn report_of(names: [Text], values: [List<F64>], attempts: Size = 4) -> Comp
   )
 }
 
+// Of these three statistics, the first never changes, the second creeps up and the third climbs.
+pub fn report_with_warnings(names: [Text], attempts: Size = 30) -> Comparison {
+  calls = List.filled_by(1_000, at => F64(at + 1))
+  report_of(names, [calls.map(_ => 7.0), calls.map(k => k * 1e-12), calls], attempts)
+}
+
 pub fn statistic_of(observed: F64, sampled: [F64]) -> Statistic {
   report_of(["x"], [[observed] + sampled]).statistics[0]
 }

@@ -3,7 +3,8 @@
 import degrees { Comparison, Graph, Statistic, Warning }
 import random
 import ./helpers {
-  count_triangles, diagonal, friends, p_values, report_of, with_forbidden, with_frozen,
+  count_triangles, diagonal, friends, p_values, report_of, report_with_warnings, with_forbidden,
+  with_frozen,
 }
 import ./model
 
@@ -62,11 +63,38 @@ test "rounding that looks like a strong pattern is warned of" {
   })
 
   expect report.statistics[1].upper_p == 0.01
-  expect report.warnings.size == 3
-  expect report.warnings[0] == :never_changed("sum")
+  expect report.warnings
+    == [:never_changed("sum"), :maybe_rounding("excess"), :never_changed("rounded")]
   expect sentences(report)[1]
     == `The differences in "excess" are so small that they may be only rounding.`
-  expect report.warnings[2] == :never_changed("rounded")
+}
+
+fn warnings_of(observed: F64, sampled: [F64]) -> List<Warning> {
+  report_of(["x"], [[observed] + sampled], attempts: 30).warnings
+}
+
+test warnings_of {
+  0.0, [0.0, 0.0, 0.0, 1e-8]               => [:maybe_rounding("x")]
+  0.0, [0.0, 0.0, 0.0, 2e-8]               => []
+  0.0, [0.0, 0.0, -1e-8, 1e-8]             => []
+  1.0, [1.0, 1.0, 1.0, 1.0 + 5e-10]        => [:maybe_rounding("x")]
+  1e3, [1e3, 1e3, 1e3, 1e3 + 5e-10]        => [:never_changed("x")]
+  12.0, [0.0, 0.0, 0.0, 0.0]               => []
+  1.0, [1e-10, 2e-10, 3e-10, 4e-10]        => []
+  1e-10, [0.0, 0.0, 0.0, 0.0]              => [:maybe_rounding("x")]
+  0.0, [0.0, -0.0, 0.0, -0.0]              => [:never_changed("x")]
+  F64.max_value(), [0.0, -F64.max_value()] => []
+}
+
+test "samples can all tie with the observed value, and be correlated too" {
+  sampled = List.filled(50, 1.0 - 0.9e-12) + List.filled(50, 1.0 + 0.9e-12)
+  expect warnings_of(1.0, sampled) == [:correlated("x"), :never_changed("x")]
+}
+
+test "warnings follow the names, and that of no swaps stands for a statistic that never changed" {
+  (attempts, first) = each((30, Warning.never_changed("z")), (0, Warning.no_swaps))
+  expect report_with_warnings(["z", "m", "a"], attempts).warnings
+    == [first, :correlated("m"), :maybe_rounding("m"), :correlated("a")]
 }
 
 // The warnings that README.md calls for, in its order.
