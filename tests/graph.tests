@@ -45,3 +45,14 @@ test "every small graph comes back as it was given" {
     expect graph.edges() == edges and graph.degrees == model.degrees_of(shape, edges)
   }
 }
+
+test "database ids as node numbers are refused, and the program goes on" {
+  expect refusal(:undirected(1_000_000_000_000_000), [(0, 1), (2, 999_999_999_999_999)])
+    == "1,000,000,000,000,000 nodes are more than the limit of 100,000,000, so number the nodes "
+      + "from 0 without gaps"
+}
+
+test "node numbers that take all of an Int are refused too" {
+  nodes = each(1_800_000_000_000_000_000, Int.max_value())
+  expect refusal(:directed(nodes), [(0, nodes - 1)]).starts_with("{nodes.with_commas()} nodes")
+}
