@@ -2,6 +2,7 @@
 
 part compare, forbid, shuffle, swap, proofs/network
 
+import cost
 import ./connectivity { Network, cut_off_by_links, is_cut_off, joining }
 import ./proofs/counting { fit_in_ints }
 import ./report { Comparison }
@@ -18,7 +19,10 @@ pub type Shape =
   | directed(nodes: Size)
   | two_sided(left: Size, right: Size)
 
-pub type BadEdge = unknown_node(Edge) | self_loop(Edge) | repeated(Edge)
+// A graph takes memory for every node, so this limits a caller's own, or each side of one.
+const max_nodes = 100_000_000
+
+pub type BadEdge = unknown_node(Edge) | self_loop(Edge) | repeated(Edge) | too_many_nodes(Int)
 
 BadEdge is Shown {
   fn text(self) -> Text {
@@ -26,6 +30,10 @@ BadEdge is Shown {
       :unknown_node(edge) => "edge {edge} names a node that the graph doesn't have"
       :self_loop(edge) => "edge {edge} links a node to itself"
       :repeated(edge) => "edge {edge} is given twice"
+      :too_many_nodes(count) => {
+        "{count.with_commas()} nodes are more than the limit of {max_nodes.with_commas()}, "
+          + "so number the nodes from 0 without gaps"
+      }
     }
   }
 }
@@ -86,7 +94,8 @@ pub type Graph {
 // Makes a graph from the caller's own edges. At first, none is frozen and no pair is forbidden.
 pub fn Graph.from_edges(shape: Shape, edges: [Edge]) -> Graph fails BadEdge {
   claim succeeds
-    == (are_distinct(shape, edges)
+    == (count_over_limit(shape) is none
+      and are_distinct(shape, edges)
       and every edge in edges { is_possible_edge(shape, shape.stored_form(edge)) })
   claim if succeeds {
     result.shape == shape and every edge: Edge { result.has(edge) == is_among(shape, edge, edges) }
@@ -94,6 +103,7 @@ pub fn Graph.from_edges(shape: Shape, edges: [Edge]) -> Graph fails BadEdge {
 
   claim if succeeds { result.is_free() }
   claim if fails bad { is_true_fault(bad, shape, edges) }
+  claim if count_over_limit(shape) is not none { fails :too_many_nodes(_) and cost.memory() <= 0 }
 
   var movable = Set<Edge>()
   movable.reserve(edges.size)
@@ -252,6 +262,16 @@ spec fn is_true_fault(bad: BadEdge, shape: Shape, edges: [Edge]) -> Bool {
     :unknown_node(edge) => edges.has(edge) and not shape.has_nodes(edge)
     :self_loop(edge) => edges.has(edge) and edge.0 == edge.1 and shape is not :two_sided(_, _)
     :repeated(edge) => is_second_mention(shape, edge, edges)
+    :too_many_nodes(count) => count_over_limit(shape) == count
+  }
+}
+
+spec fn count_over_limit(shape: Shape) -> Int? {
+  match shape {
+    :undirected(nodes) | :directed(nodes) if nodes > 100_000_000 => nodes
+    :two_sided(left, _) if left > 100_000_000 => left
+    :two_sided(_, right) if right > 100_000_000 => right
+    else => none
   }
 }
 
