@@ -61,7 +61,7 @@ Nodes are numbered from 0, and an edge is a pair of them. A two-sided graph numb
 | `check(degrees)` | Returns the `Violation` that makes the degrees impossible, or none. |
 | `build(degrees)` | Returns a `Graph` with those degrees, or fails with the `Violation`. |
 | `check_connected(list)`, `build_connected(list)` | The same for a connected, undirected graph, which is then kept connected. |
-| `Graph.from_edges(shape, edges)` | Takes your own graph. It fails on an unknown node, a self-loop or a repeated edge. |
+| `Graph.from_edges(shape, edges)` | Takes your own graph. It fails with a `BadEdge` on too many nodes, an unknown node, a self-loop or a repeated edge. |
 | `edges()`, `edge_count()`, `has(edge)`, `degrees`, `shape` | Read a graph. The edges come in ascending order. |
 | `freeze(edge)`, `unfreeze(edge)`, `is_frozen(edge)` | Hold an edge in place, or let it go. |
 | `forbid(pair)`, `allow(pair)`, `is_forbidden(pair)` | Keep a pair of nodes unlinked, or let it be linked again. |
@@ -69,6 +69,8 @@ Nodes are numbered from 0, and an edge is a pair of them. A two-sided graph numb
 | `swap((a, b), (c, d))` | Replaces those edges with `(a, d)` and `(c, b)`, or fails with a `Rejection` that says why. |
 | `shuffle(attempts, below)` | Tries that many random swaps, and returns how many were made. `below(n)` is your random number from 0 to n - 1. |
 | `compare(samples, attempts, below, names, measure)` | Measures the graph and that many shuffled ones, and returns a `Comparison`. `measure(graph)` is your `List<F64>`, with a number for each name. |
+
+Memory is used for every node, even one with no edge, so number them without gaps, and not by database ids. Your own graph can have at most 100,000,000 nodes, or that many on each side. For more, `from_edges` fails with `:too_many_nodes(count)` before it looks at any edge, with the left's count if both are too large. Checking a list of degrees, or building from one, has no such limit.
 
 A `Violation` prints as a sentence, and also holds the numbers. It's a degree that's out of range, an odd sum, lists whose sizes or sums differ, or the Erdős–Gallai, Fulkerson–Chen–Anstee or Gale–Ryser inequality with the nodes that break it. For a connected graph it may also be an isolated node or too few edges.
 
@@ -130,14 +132,15 @@ Those checks can miss a change that swaps of two edges can't make. It may stay u
 - Turning one particular directed triangle takes about m²/3 attempts. In one graph of 5,000 edges, 100 attempts for each edge turned its triangle in 5% of samples, where half would be fair, though most attempts made a swap.
 - One particular exchange of k edges, past frozen edges or forbidden pairs, can take mᵏ attempts or more. That matters in small graphs too. With six nodes on each side and 24 of 30 edges frozen, the only possible change can take 1.5 million, and so it can with six edges and 24 pairs forbidden.
 
-On one core, a graph of two million edges takes under half a second to build, or two seconds if it's directed, and about 0.5 µs for each attempt. Staying connected takes a search for each swap: about 8 µs with 100,000 well-linked nodes. In a ring or a tree, that search can cover the whole graph, so a shuffle's time grows with the square of the size, or a little faster. Ten attempts for each edge take 11 seconds for a ring of 10,000, and five minutes for one of 40,000. A swap at a hub also takes time in proportion to the hub's degree. Memory is used for every node, even one with no edge, so number them without large gaps.
+On one core, a graph of two million edges takes under half a second to build, or two seconds if it's directed, and about 0.5 µs for each attempt. Staying connected takes a search for each swap: about 8 µs with 100,000 well-linked nodes. In a ring or a tree, that search can cover the whole graph, so a shuffle's time grows with the square of the size, or a little faster. Ten attempts for each edge take 11 seconds for a ring of 10,000, and five minutes for one of 40,000. A swap at a hub also takes time in proportion to the hub's degree.
 
 ## What's proved and what's tested
 
 Proved, for calls that return:
 - Every graph's edges give each node exactly the degree in `degrees`, and no swap or shuffle changes those, whatever random numbers it's given.
 - No graph has a self-loop, a repeated edge or an edge to an unknown node.
-- `from_edges` accepts exactly the lists that have none of those, and its graph has just the edges given. Otherwise it names an edge that has the fault.
+- `from_edges` refuses a graph that's over the limit on nodes, whatever its edges, with the right count and, by Stet's model of memory, without taking any.
+- Within that limit, it accepts exactly the lists that have no self-loop, repeated edge or unknown node, and its graph has just the edges given. Otherwise it names an edge that has the fault.
 - A list of degrees is refused only if no graph fits it, or for the two `_connected` calls, no connected graph. The list really breaks the rule that its `Violation` names, and the numbers in it are right.
 - A list of degrees is accepted only if it meets the textbook conditions for a graph to exist: its sizes, ranges and parity or sums are right, and its inequality holds for every group of highest-degree nodes. For the two `_connected` calls, it also has enough edges and no isolated node.
 - `build` and `build_connected` fail exactly when `check` and `check_connected` give a `Violation`, and with the same one.
@@ -174,4 +177,4 @@ Only tested, for comparisons:
 - A p-value doesn't overstate surprise. That's tested by the exact odds of chains of up to five small graphs, of each kind, and on 4,000 random graphs of 40 nodes.
 - The chain's order, the report's numbers, and just which warnings it has and in what order, against plain versions on random inputs. Ties, very large and small values, the table and the failures are tested on examples.
 
-test/large.stet builds, shuffles and compares graphs of a million nodes, and one with a million forbidden pairs, and prints the times. test/readme.sh runs the example above from another project, and proves that project.
+test/large.stet builds, shuffles and compares graphs of a million nodes, and one with a million forbidden pairs, and prints the times. It also takes a graph with just the most nodes, and builds one with more, which needs 4 GB. test/readme.sh runs the example above from another project, and proves that project.

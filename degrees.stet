@@ -9,6 +9,8 @@ import ./graph
 import ./report
 import ./request
 
+pub type NodeCount = graph.NodeCount
+
 pub type Degrees = request.Degrees
 
 pub type Graph = graph.Graph
@@ -76,7 +78,7 @@ pub fn build(degrees: Degrees) -> Graph fails Violation uses nothing {
   }
 
   if check(degrees) is some(violation) { fail violation }
-  built = Graph.from_edges(shape_of(degrees), construct.edges_for(degrees)) catch bad {
+  built = graph.of_any_size(shape_of(degrees), construct.edges_for(degrees)) catch bad {
     panic("the construction went wrong: {bad}")
   }
 

@@ -15,9 +15,13 @@ pub type Edge = (Int, Int)
 
 // A kind of graph, and how many nodes it has.
 pub type Shape =
-  | undirected(nodes: Size)
-  | directed(nodes: Size)
-  | two_sided(left: Size, right: Size)
+  | undirected(nodes: NodeCount)
+  | directed(nodes: NodeCount)
+  | two_sided(left: NodeCount, right: NodeCount)
+
+// This is wider than a Size, so that a count that comes from a 64-bit id is refused without a
+// panic.
+pub type NodeCount = Int where it >= 0
 
 // A graph takes memory for every node, so this limits a caller's own, or each side of one.
 const max_nodes = 100_000_000
@@ -103,8 +107,17 @@ pub fn Graph.from_edges(shape: Shape, edges: [Edge]) -> Graph fails BadEdge {
 
   claim if succeeds { result.is_free() }
   claim if fails bad { is_true_fault(bad, shape, edges) }
-  claim if count_over_limit(shape) is not none { fails :too_many_nodes(_) and cost.memory() <= 0 }
+  claim if count_over_limit(shape) is not none { fails :too_many_nodes(_) and cost.memory() == 0 }
 
+  (first_count, second_count) = shape.node_counts()
+  if first_count > max_nodes { fail :too_many_nodes(first_count) }
+  if second_count > max_nodes { fail :too_many_nodes(second_count) }
+  of_any_size(shape, edges)
+}
+
+// The same with no limit, for building from a list of degrees, which already has an item for each
+// node.
+pub fn of_any_size(shape: Shape, edges: [Edge]) -> Graph fails BadEdge {
   var movable = Set<Edge>()
   movable.reserve(edges.size)
   for done, edge in edges {
@@ -207,6 +220,14 @@ fn move_edge(edge: Edge, edit from: Set<Edge>, edit to: Set<Edge>) {
   if from.swap_remove(edge) { to.add(edge) }
 }
 
+// How many nodes an edge's first end can name, and its second.
+fn Shape.node_counts(self) -> (NodeCount, NodeCount) {
+  match self {
+    :undirected(nodes) | :directed(nodes) => (nodes, nodes)
+    :two_sided(left, right) => (left, right)
+  }
+}
+
 fn Shape.has_nodes(self, edge: Edge) -> Bool {
   match self {
     :undirected(nodes) | :directed(nodes) => 0 <= edge.0 < nodes and 0 <= edge.1 < nodes
@@ -224,11 +245,7 @@ fn count_degrees(shape: Shape, edges: [Edge]) -> Degrees {
   proved require every edge in edges { is_possible_edge(shape, edge) }
   claim describes(shape, result) and has_degrees(edges, result)
 
-  (first_count, second_count) = match shape {
-    :undirected(nodes) | :directed(nodes) => (nodes, nodes)
-    :two_sided(left, right) => (left, right)
-  }
-
+  (first_count, second_count) = shape.node_counts()
   var firsts = List.filled(first_count, 0), seconds = List.filled(second_count, 0)
   for done, edge in edges {
     invariant every node, degree in firsts { degree == starting_at(edges[..done], node) }

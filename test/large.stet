@@ -74,6 +74,22 @@ fn forbid_a_million(edit rng: random.Rng) {
   compare_and_check(graph, 1_000, 1_000, 1)
 }
 
+// A caller's own graph may have just the limit on each side, and a built one may have more.
+fn reach_the_limit_on_nodes() {
+  limit = 100_000_000
+  own_edges = timed("own graph of {limit} nodes a side", () => {
+    Graph.from_edges(:two_sided(limit, limit), [(0, 1), (2, limit - 1)]).edges()
+  })
+
+  if own_edges != [(0, 1), (2, limit - 1)] { panic("an edge changed") }
+
+  built_edges = timed("build {limit + 1} nodes on one side", () => {
+    degrees.build(:two_sided([1], List.filled_by(limit + 1, node => Int(node == limit)))).edges()
+  })
+
+  if built_edges != [(0, limit)] { panic("the edge is wrong") }
+}
+
 fn main() {
   var rng = random.new(1)
   first = heavy_tailed(1_000_000, edit rng)
@@ -110,4 +126,5 @@ fn main() {
   }
 
   forbid_a_million(edit rng)
+  reach_the_limit_on_nodes()
 }

@@ -56,3 +56,17 @@ test "node numbers that take all of an Int are refused too" {
   nodes = each(1_800_000_000_000_000_000, Int.max_value())
   expect refusal(:directed(nodes), [(0, nodes - 1)]).starts_with("{nodes.with_commas()} nodes")
 }
+
+test "too many nodes are told before a fault in an edge, and the left side's before the right's" {
+  (shape, count) = each<(Shape, Int)>(
+    (:undirected(100_000_001), 100_000_001),
+    (:directed(100_000_001), 100_000_001),
+    (:two_sided(100_000_001, 3), 100_000_001),
+    (:two_sided(3, 100_000_001), 100_000_001),
+    (:two_sided(100_000_002, 100_000_001), 100_000_002),
+    (:two_sided(100_000_001, 100_000_002), 100_000_001),
+  )
+
+  edges = each<List<Edge>>([], [(1, 1)], [(-1, 0)], [(0, 1), (0, 1)])
+  expect Graph.from_edges(shape, edges) fails :too_many_nodes(told) and told == count
+}
