@@ -1,6 +1,6 @@
-import degrees { Comparison, Statistic }
+import degrees { BadComparison, Comparison, Statistic }
 import random
-import ./helpers { report_of, star, statistic_of }
+import ./helpers { report_of, report_with_warnings, star, statistic_of }
 
 test "a report prints as a table, with a line for each statistic" {
   report = report_of(["triangles", "größe"], [[10.0, 1.0, 2.0, 3.0, 10.0], List.filled(5, 0.25)])
@@ -27,6 +27,44 @@ test "the warnings follow the table, as sentences" {
 
 test "a name can't break its line of the table" {
   expect "{report_of(["two\nlines"], [[1.0, 2.0, 3.0]])}".lines().size == 2
+}
+
+test "a name can't garble a warning, and the caller still reads it as it was given" {
+  names: List<Text> = ["z\nz", "m\rm", "a\u{1b}a"]
+  report = report_with_warnings(names)
+  expect report.statistics.map(statistic => statistic.name) == names
+  expect report.warnings == [
+    :never_changed(names[0]),
+    :correlated(names[1]),
+    :maybe_rounding(names[1]),
+    :correlated(names[2]),
+  ]
+
+  printed = "{report}"
+  lines = printed.split('\n').list()
+  expect lines.size == 8 and not lines.any(line => line.has_controls())
+
+  (z, m, a) = ("z\u{fffd}z", "m\u{fffd}m", "a\u{fffd}a")
+  expect lines[1..4].map(line => line.cut(' ').0) == [z, m, a]
+  expect lines[4..].filter_map(line => line.split('"').get(1)) == [z, m, m, a]
+}
+
+fn failure_of(names: [Text], value: F64) -> BadComparison {
+  _ = report_of(names, names.map(_ => List.filled(3, value))) catch BadComparison(bad) {
+    return bad
+  }
+
+  panic("the comparison succeeded")
+}
+
+test "a name can't garble a failure, which holds it as it was given" {
+  name = "inner\nlinks"
+  repeated = failure_of([name, name], 1.0)
+  infinite = failure_of([name], F64.infinity())
+  expect repeated == :repeated_name(name) and infinite == :not_finite(name)
+  expect "{repeated}" == "the statistic \"inner\u{fffd}links\" is named twice"
+  expect "{infinite}"
+    == "the measure's value for \"inner\u{fffd}links\" is infinite or not a number"
 }
 
 // The cells of the statistic's line, after its name.
