@@ -1,4 +1,4 @@
-import degrees { BadComparison, Comparison, Statistic }
+import degrees { BadComparison, Comparison, Statistic, Warning }
 import random
 import ./helpers { report_of, report_with_warnings, star, statistic_of }
 
@@ -65,6 +65,45 @@ test "a name can't garble a failure, which holds it as it was given" {
   expect "{repeated}" == "the statistic \"inner\u{fffd}links\" is named twice"
   expect "{infinite}"
     == "the measure's value for \"inner\u{fffd}links\" is infinite or not a number"
+}
+
+// Every warning and failure that holds a name.
+fn sentences_about(name: Text) -> List<Text> {
+  warnings = [Warning.correlated(name), :never_changed(name), :maybe_rounding(name)]
+  failures = [BadComparison.repeated_name(name), :not_finite(name)]
+  warnings.map(warning => "{warning}") + failures.map(bad => "{bad}")
+}
+
+// Between them, these ranges have every control character, line separator and direction mark.
+fn drawn_char(edit rng: random.Rng) -> Char {
+  ranges = [
+    (0, 0x22),
+    (0x7e, 0xa0),
+    (0x61b, 0x61d),
+    (0x200b, 0x200f),
+    (0x2028, 0x202f),
+    (0x2066, 0x2069),
+  ]
+  (first, last) = ranges[rng.below(ranges.size)]
+  Char.of(u32(rng.between(first, last))) else panic("they're all characters")
+}
+
+test "any name keeps to its line, and prints everywhere as it does in the table" (
+  text: Text,
+  seed: Int,
+) {
+  var rng = random.new(seed), name = copy text
+  for _ in 0..rng.below(6) { name = "{drawn_char(edit rng)}{name}{drawn_char(edit rng)}" }
+
+  report = report_with_warnings(["<{name}>", name, "{name}."], attempts: 1)
+  printed = "{report}"
+  lines = printed.split('\n').list()
+  expect report.warnings.size == 4 and lines.size == 8
+  expect not lines.any(line => line.chars.any(char => char.is_unsafe_to_print()))
+
+  in_table = lines[1][1..].cut_last('>').0
+  expect sentences_about(name)
+    == sentences_about("@").map(sentence => sentence.replace("@", in_table))
 }
 
 // The cells of the statistic's line, after its name.
