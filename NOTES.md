@@ -15,6 +15,7 @@ None.
 9. Every sample in a comparison meets all my graph's conditions, and my graph is left as it was, even after a failure.
 10. A pair that I forbade is never an edge, in my graph or in any sample, until I allow it again.
 11. If no sample differs from my graph in a statistic, beyond a tie, the report has a warning that covers it.
+12. A printed report has one line of headings, one for each statistic and one for each warning, whatever the names.
 
 ## Other rules
 - A shuffle has to be fair only in the long run, and staying connected has no promised speed.

@@ -118,7 +118,7 @@ A statistic can be partly stuck with no warning. If one part of it varies freely
 
 Rounding that's larger than 10⁻⁸ goes unwarned, and the values can't tell rounding from a statistic that's really tiny. So in your measure, round a noisy statistic to the places that you trust, and scale up a tiny one.
 
-A report prints as a table, with its p-values rounded up, and then the warnings as sentences.
+A report prints as a table, with its p-values rounded up, and then the warnings as sentences, one on each line. The table, the warnings and the failures all print a name the same way: a control character, line separator or direction override becomes U+FFFD, and an invisible direction mark is left out. The name that you read from any of them is exactly as you gave it.
 
 `compare` fails with a `BadComparison` for fewer than two samples, no names or a repeated name, or if the measure returns the wrong count of numbers or one that isn't finite. A failure of `measure` or `below` is passed on.
 
@@ -176,5 +176,6 @@ Only tested, against a list of all graphs of up to six nodes (four if directed, 
 Only tested, for comparisons:
 - A p-value doesn't overstate surprise. That's tested by the exact odds of chains of up to five small graphs, of each kind, and on 4,000 random graphs of 40 nodes.
 - The chain's order, the report's numbers, and just which warnings it has and in what order, against plain versions on random inputs. Ties, very large and small values, the table and the failures are tested on examples.
+- A name can't break a line of a report or a failure, and prints the same way in each. That's tested on random names.
 
 test/large.stet builds, shuffles and compares graphs of a million nodes, and one with a million forbidden pairs, and prints the times. It also takes a graph with just the most nodes, and builds one with more, which needs 4 GB. test/readme.sh runs the example above from another project, and proves that project.

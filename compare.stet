@@ -20,11 +20,11 @@ BadComparison is Shown {
     match self {
       :too_few_samples(samples) => "a comparison needs at least 2 samples, but was given {samples}"
       :no_names => "a comparison needs the name of at least one statistic"
-      :repeated_name(name) => "the statistic \"{name}\" is named twice"
+      :repeated_name(name) => "the statistic {quoted(name)} is named twice"
       :wrong_count(names, numbers) => {
         "the measure returned {numbers.with_noun("number")} for {names.with_noun("name")}"
       }
-      :not_finite(name) => "the measure's value for \"{name}\" is infinite or not a number"
+      :not_finite(name) => "the measure's value for {quoted(name)} is infinite or not a number"
     }
   }
 }

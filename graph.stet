@@ -5,7 +5,7 @@ part compare, forbid, shuffle, swap, proofs/network
 import cost
 import ./connectivity { Network, cut_off_by_links, is_cut_off, joining }
 import ./proofs/counting { fit_in_ints }
-import ./report { Comparison }
+import ./report { Comparison, quoted }
 import ./request { Degrees }
 
 // The two nodes that an edge joins: (from, to) in a directed graph, and (left, right) in a

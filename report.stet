@@ -55,14 +55,14 @@ Warning is Shown {
     match self {
       :no_swaps => "No swap was made, so every sample is the given graph."
       :correlated(name) => {
-        "Successive samples of \"{name}\" are correlated, so the shuffles were too short."
+        "Successive samples of {quoted(name)} are correlated, so the shuffles were too short."
       }
       :never_changed(name) => {
-        "The statistic \"{name}\" never changed, so either the conditions fix it or the shuffles "
-          + "were too short to change it."
+        "The statistic {quoted(name)} never changed, so either the conditions fix it or the "
+          + "shuffles were too short to change it."
       }
       :maybe_rounding(name) => {
-        "The differences in \"{name}\" are so small that they may be only rounding."
+        "The differences in {quoted(name)} are so small that they may be only rounding."
       }
     }
   }
