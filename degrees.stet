@@ -9,13 +9,12 @@ import ./graph
 import ./report
 import ./request
 
-pub type NodeCount = graph.NodeCount
-
 pub type Degrees = request.Degrees
 
 pub type Graph = graph.Graph
 pub type Edge = graph.Edge
 pub type Shape = graph.Shape
+pub type NodeCount = graph.NodeCount
 pub type BadEdge = graph.BadEdge
 pub type BadPair = graph.BadPair
 pub type NoSuchEdge = graph.NoSuchEdge
