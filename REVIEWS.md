@@ -1,5 +1,7 @@
 # Reviews
 
+The owner has since settled all the questions in the two reviews below. README.md has the rules that came of them, for warnings, the most nodes and the printing of names.
+
 ## 2027-01-07, of commit 6c285d8
 
 No bug was found.
