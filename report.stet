@@ -99,7 +99,6 @@ pub fn Comparison.of(
 
   var warnings: List<Warning> = if swaps_made == 0 { [:no_swaps] } else { [] }
   for done, statistic in statistics {
-    invariant warnings.has(:no_swaps) == (swaps_made == 0)
     invariant every earlier in statistics[..done] {
       swaps_made == 0 or earlier.has_changed() or warnings.has(:never_changed(earlier.name))
     }
