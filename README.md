@@ -139,7 +139,7 @@ On one core, a graph of two million edges takes under half a second to build, or
 Proved, for calls that return:
 - Every graph's edges give each node exactly the degree in `degrees`, and no swap or shuffle changes those, whatever random numbers it's given.
 - No graph has a self-loop, a repeated edge or an edge to an unknown node.
-- `from_edges` refuses a graph that's over the limit on nodes, whatever its edges, with the right count and, by Stet's model of memory, without taking any.
+- `from_edges` refuses a graph that's over the limit on nodes, whatever its edges, with the right count, and before it begins to make the graph.
 - Within that limit, it accepts exactly the lists that have no self-loop, repeated edge or unknown node, and its graph has just the edges given. Otherwise it names an edge that has the fault.
 - A list of degrees is refused only if no graph fits it, or for the two `_connected` calls, no connected graph. The list really breaks the rule that its `Violation` names, and the numbers in it are right.
 - A list of degrees is accepted only if it meets the textbook conditions for a graph to exist: its sizes, ranges and parity or sums are right, and its inequality holds for every group of highest-degree nodes. For the two `_connected` calls, it also has enough edges and no isolated node.

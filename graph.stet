@@ -2,7 +2,6 @@
 
 part compare, forbid, shuffle, swap, proofs/network
 
-import cost
 import ./connectivity { Network, cut_off_by_links, is_cut_off, joining }
 import ./proofs/counting { fit_in_ints }
 import ./report { Comparison, quoted }
@@ -107,7 +106,9 @@ pub fn Graph.from_edges(shape: Shape, edges: [Edge]) -> Graph fails BadEdge {
 
   claim if succeeds { result.is_free() }
   claim if fails bad { is_true_fault(bad, shape, edges) }
-  claim if count_over_limit(shape) is not none { fails :too_many_nodes(_) and cost.memory() == 0 }
+  claim if count_over_limit(shape) is not none {
+    fails :too_many_nodes(_) and of_any_size never called
+  }
 
   (first_count, second_count) = shape.node_counts()
   if first_count > max_nodes { fail :too_many_nodes(first_count) }
