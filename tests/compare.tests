@@ -112,6 +112,26 @@ test "the samples are a chain of shuffles, with the given graph at its place" (s
   }
 }
 
+// Shuffling again until a swap is made would favor the graphs that allow the most swaps.
+test "a long chain in which no swap is made has no extra shuffle" {
+  var rng = random.new(1), asked = 0
+  report = star(30)
+    .compare(
+      99,
+      10,
+      n => {
+        asked += 1
+        rng.below(n)
+      },
+      ["edges"],
+      sample => [F64(sample.edge_count())],
+    )
+
+  // The place takes one number, and each attempt takes four.
+  expect asked == 3_961
+  expect report.swaps_made == 0 and report.swaps_attempted == 990
+}
+
 data OutOfNumbers { asked: Int }
 data CantMeasure { calls: Int }
 

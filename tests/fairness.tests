@@ -130,6 +130,21 @@ test "a shuffle gets past forbidden pairs that block every swap of two" {
   expect_fair(start, 500, [one, other])
 }
 
+test "a shuffle gets past forbidden pairs in a graph that's kept connected" {
+  one: List<Edge> = [(0, 4), (1, 2), (1, 4), (1, 5), (2, 3)]
+  other: List<Edge> = [(0, 1), (1, 2), (1, 4), (2, 5), (3, 4)]
+  forbidden: List<Edge> = [(0, 2), (0, 3), (1, 3), (2, 4), (4, 5)]
+  var start = with_forbidden(Graph.from_edges(:undirected(6), one), forbidden)
+  start.keep_connected()
+
+  // No swap of two edges can be made.
+  for first in model.pairs(6, 6) {
+    for second in model.pairs(6, 6) { expect start.swap(first, second) fails }
+  }
+
+  expect_fair(start, 20_000, [one, other])
+}
+
 test "a shuffle can reach every small graph that avoids the forbidden pairs" (seed: Int) {
   var rng = random.new(seed)
   for shape in [Shape.undirected(5), :directed(4), :two_sided(3, 4)] {

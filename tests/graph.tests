@@ -1,4 +1,5 @@
 import degrees { Edge, Graph, Shape }
+import ./helpers { diagonal }
 import ./model
 
 test "an undirected edge is the same either way round" {
@@ -44,6 +45,19 @@ test "every small graph comes back as it was given" {
     graph = Graph.from_edges(shape, edges.reversed())
     expect graph.edges() == edges and graph.degrees == model.degrees_of(shape, edges)
   }
+}
+
+test "a graph that's made from another's shape and edges has none of its conditions" {
+  var original = Graph.from_edges(:undirected(6), diagonal(6, 1))
+  original.keep_connected()
+  original.freeze((0, 1))
+  original.forbid((0, 4))
+
+  var graph = Graph.from_edges(original.shape, original.edges())
+  expect not graph.is_kept_connected()
+  graph.swap((0, 1), (3, 4))
+  expect graph.edges() == [(0, 4), (0, 5), (1, 2), (1, 3), (2, 3), (4, 5)]
+  expect graph.keep_connected() fails :no_path(0, 1)
 }
 
 test "database ids as node numbers are refused, and the program goes on" {

@@ -62,15 +62,21 @@ pub fn star(leaves: Size) -> Graph {
   Graph.from_edges(:undirected(leaves + 1), List.filled_by(leaves, n => (0, n + 1)))
 }
 
-// Compares a graph by a measure that ignores it. Each list has one statistic's values, the observed
-// one first. The given graph is put first in the chain, so the samples stay in that order.
-pub fn report_of(names: [Text], values: [List<F64>], attempts: Size = 4) -> Comparison {
+// Compares a graph by a measure that ignores it. Each list has one statistic's values in the order
+// that they're measured, so the observed one is first. `place` is the first random number, and if
+// it's 0 the samples stay in that order.
+pub fn report_of(
+  names: [Text],
+  values: [List<F64>],
+  attempts: Size = 4,
+  place: Int = 0,
+) -> Comparison {
   var rng = random.new(1), is_place_drawn = false, calls = 0
   graph = Graph.from_edges(:two_sided(2, 2), [(0, 0), (1, 1)])
   graph.compare(
     values[0].size - 1,
     attempts,
-    n => if replace(edit is_place_drawn, true) { rng.below(n) } else { 0 },
+    n => if replace(edit is_place_drawn, true) { rng.below(n) } else { place },
     names,
     _ => {
       calls += 1

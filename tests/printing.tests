@@ -49,6 +49,21 @@ test "a name can't garble a warning, and the caller still reads it as it was giv
   expect lines[4..].filter_map(line => line.split('"').get(1)) == [z, m, m, a]
 }
 
+test "a direction mark is left out of a name, and an override, separator or tab is replaced" {
+  (name, printed) = each<(Text, Text)>(
+    ("a\u{200e}b", "ab"),
+    ("a\u{202e}b", "a\u{fffd}b"),
+    ("a\u{2028}b", "a\u{fffd}b"),
+    ("a\tb", "a\u{fffd}b"),
+  )
+
+  report = report_of([name], [List.filled(5, 1.0)])
+  expect report.statistics[0].name == name and report.warnings == [:never_changed(name)]
+  expect "{report}".lines() is [_, row, warning]
+    and row.cut(' ').0 == printed
+    and warning.starts_with("The statistic \"{printed}\" never changed")
+}
+
 fn failure_of(names: [Text], value: F64) -> BadComparison {
   _ = report_of(names, names.map(_ => List.filled(3, value))) catch BadComparison(bad) {
     return bad

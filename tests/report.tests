@@ -22,6 +22,13 @@ test "the mean, deviation, z-score and correlation are of the samples alone" {
     == Statistic { ..small, observed: 1e9 + 10.0, sampled, mean: 1e9 + 4.0 }
 }
 
+test "the samples on either side of the given graph count as successive" {
+  report = report_of(["x"], [[10.0, 2.0, 1.0, 3.0, 10.0]], place: 2)
+  statistic = report.statistics[0]
+  expect report.place == 2 and statistic.sampled == [1.0, 2.0, 3.0, 10.0]
+  expect statistic.correlation == 0.04
+}
+
 test "they agree with exact arithmetic, even far from zero" (seed: Int) {
   var rng = random.new(seed)
   values = List.filled_by(rng.between(1, 50), _ => rng.below(100)) + [100]

@@ -29,13 +29,16 @@ test "the caller's numbers decide the result" {
   expect shuffled(graph, 100, 1) != shuffled(graph, 100, 2)
 }
 
-// Returns the swaps made, the numbers asked for and the edges, after shuffling a ring.
-fn shuffled_ring(shape: Shape, frozen: [Edge]) -> Text {
-  var graph = with_frozen(Graph.from_edges(shape, diagonal(6, 1)), frozen)
+// Returns the swaps made, the numbers asked for and the edges, after 1,000 attempts from seed 1.
+fn recorded_shuffle(take graph: Graph) -> Text {
   asked = numbers_asked_for(graph, 1_000)
   var rng = random.new(1)
   made = graph.shuffle(1_000, n => rng.below(n))
   "{made} {asked} {graph.edges()}"
+}
+
+fn shuffled_ring(shape: Shape, frozen: [Edge]) -> Text {
+  recorded_shuffle(with_frozen(Graph.from_edges(shape, diagonal(6, 1)), frozen))
 }
 
 // People publish their seeds, so a new feature mustn't change what these give.
@@ -46,6 +49,19 @@ test shuffled_ring {
   :directed(6), [(0, 1)]     => "405 4643 [(0, 1), (1, 0), (2, 5), (3, 2), (4, 3), (5, 4)]"
   :two_sided(6, 6), []       => "817 2000 [(0, 4), (1, 0), (2, 2), (3, 3), (4, 1), (5, 5)]"
   :two_sided(6, 6), [(0, 1)] => "601 4643 [(0, 1), (1, 5), (2, 0), (3, 2), (4, 3), (5, 4)]"
+}
+
+fn shuffled_ring_with_forbidden_pair(shape: Shape, is_kept_connected: Bool) -> Text {
+  var graph = with_forbidden(Graph.from_edges(shape, diagonal(6, 1)), [(0, 3)])
+  if is_kept_connected { graph.keep_connected() }
+  recorded_shuffle(graph)
+}
+
+test shuffled_ring_with_forbidden_pair {
+  :undirected(6), false   => "208 7057 [(0, 4), (0, 5), (1, 2), (1, 3), (2, 5), (3, 4)]"
+  :undirected(6), true    => "149 7057 [(0, 4), (0, 5), (1, 3), (1, 5), (2, 3), (2, 4)]"
+  :directed(6), false     => "397 4733 [(0, 5), (1, 0), (2, 4), (3, 1), (4, 2), (5, 3)]"
+  :two_sided(6, 6), false => "598 4733 [(0, 2), (1, 4), (2, 5), (3, 1), (4, 0), (5, 3)]"
 }
 
 test "the count is of the attempts that changed the graph" {
