@@ -1,6 +1,6 @@
 // A graph without self-loops or repeated edges, whose degrees never change.
 
-part compare, forbid, shuffle, swap, proofs/network
+part compare, forbid, freeze, keep_connected, shuffle, swap, proofs/network
 
 import ./connectivity { Network, cut_off_by_links, is_cut_off, joining }
 import ./proofs/counting { fit_in_ints }
@@ -37,23 +37,6 @@ BadEdge is Shown {
         "{count.with_commas()} nodes are more than the limit of {max_nodes.with_commas()}, "
           + "so number the nodes from 0 without gaps"
       }
-    }
-  }
-}
-
-pub data NoSuchEdge { edge: Edge }
-
-NoSuchEdge is Shown {
-  fn text(self) -> Text { "the graph has no edge {@edge}" }
-}
-
-pub type NotConnected = not_undirected | no_path(from: Int, to: Int)
-
-NotConnected is Shown {
-  fn text(self) -> Text {
-    match self {
-      :not_undirected => "only an undirected graph can be kept connected"
-      :no_path(from, to) => "the graph isn't connected, since node {from} has no path to node {to}"
     }
   }
 }
@@ -153,72 +136,6 @@ pub fn Graph.edge_count(self) -> Int { @movable.size + @frozen.size }
 
 pub fn Graph.has(self, edge: Edge) -> Bool {
   @movable.has(@shape.stored_form(edge)) or @is_frozen(edge)
-}
-
-pub fn Graph.is_frozen(self, edge: Edge) -> Bool { @frozen.has(@shape.stored_form(edge)) }
-
-// Keeps an edge where it is, through every swap and shuffle. It may be frozen already.
-pub fn Graph.freeze(edit self, edge: Edge) fails NoSuchEdge {
-  claim succeeds == (old self).has(edge)
-  claim if fails missing { missing.edge == edge and identical(self, old self) }
-  claim if (old self).is_frozen(edge) { identical(self, old self) }
-  claim every other: Edge {
-    @has(other) == (old self).has(other)
-      and @is_frozen(other)
-        == ((old self).is_frozen(other) or (succeeds and is_same_edge(@shape, edge, other)))
-  }
-
-  if not @has(edge) { fail NoSuchEdge { edge } }
-  move_edge(@shape.stored_form(edge), edit @movable, edit @frozen)
-}
-
-// Lets an edge move again. It needn't be frozen.
-pub fn Graph.unfreeze(edit self, edge: Edge) fails NoSuchEdge {
-  claim succeeds == (old self).has(edge)
-  claim if fails missing { missing.edge == edge and identical(self, old self) }
-  claim if not (old self).is_frozen(edge) { identical(self, old self) }
-  claim every other: Edge {
-    @has(other) == (old self).has(other)
-      and @is_frozen(other)
-        == ((old self).is_frozen(other) and not is_same_edge(@shape, edge, other))
-  }
-
-  if not @has(edge) { fail NoSuchEdge { edge } }
-  move_edge(@shape.stored_form(edge), edit @frozen, edit @movable)
-}
-
-// From now on, rejects any swap that would disconnect the graph. It has to be connected already.
-pub fn Graph.keep_connected(edit self) fails NotConnected {
-  claim succeeds == (old self).is_connected()
-  claim if fails :not_undirected { @shape is not :undirected(_) }
-  claim if fails why and why is :no_path(from, to) {
-    @shape is :undirected(nodes)
-      and 0 <= from < nodes
-      and 0 <= to < nodes
-      and any group: List<Int> { @is_cut_off(group) and crosses((from, to), group) }
-  }
-
-  claim has_same_edges(self, old self)
-  claim if succeeds { @is_kept_connected() } else { identical(self, old self) }
-
-  :undirected(nodes) = @shape else fail :not_undirected
-  var network = Network.of(nodes, @movable.keys() + @frozen.keys())
-  proof joined_once(@shape, @movable.keys() + @frozen.keys())
-  unreachable = network.find_unreachable()
-  proof network_matches(self, network)
-  if unreachable is some(node) { fail :no_path(0, node) }
-  @network = network
-}
-
-pub fn Graph.is_kept_connected(self) -> Bool {
-  claim if result { @is_connected() }
-
-  proof if @network is some(network) { network_matches(self, network) }
-  @network is not none
-}
-
-fn move_edge(edge: Edge, edit from: Set<Edge>, edit to: Set<Edge>) {
-  if from.swap_remove(edge) { to.add(edge) }
 }
 
 // How many nodes an edge's first end can name, and its second.
