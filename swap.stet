@@ -235,32 +235,3 @@ spec fn degree(shape: Shape, edges: [Edge], end: End) -> Int {
 
   if end.is_first { starting_at(edges, end.node) } else { ending_at(edges, end.node) }
 }
-
-spec fn is_stored_form(shape: Shape, edge: Edge, edges: [Edge]) -> Bool {
-  any other in edges { edge == shape.stored_form(other) }
-}
-
-pub spec fn have_same_ends(some_edges: [Edge], others: [Edge]) -> Bool {
-  every node: Int {
-    starting_at(some_edges, node) == starting_at(others, node)
-      and ending_at(some_edges, node) == ending_at(others, node)
-  }
-}
-
-spec fn is_same_edge(shape: Shape, a: Edge, b: Edge) -> Bool {
-  a == b or (shape is :undirected(_) and a == (b.1, b.0))
-}
-
-spec fn is_among(shape: Shape, edge: Edge, edges: [Edge]) -> Bool {
-  any other in edges { is_same_edge(shape, edge, other) }
-}
-
-spec fn is_second_mention(shape: Shape, edge: Edge, edges: [Edge]) -> Bool {
-  any at, other in edges { other == edge and is_among(shape, edge, edges[..at]) }
-}
-
-spec fn are_distinct(shape: Shape, edges: [Edge]) -> Bool {
-  every j in 0..edges.size {
-    every i in 0..j { not is_same_edge(shape, edges[i], edges[j]) }
-  }
-}
