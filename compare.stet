@@ -7,28 +7,6 @@
 
 part of graph
 
-pub type BadComparison =
-  | too_few_samples(Int)
-  | no_names
-  | repeated_name(Text)
-  // These are faults in what the measure returned.
-  | wrong_count(names: Int, numbers: Int)
-  | not_finite(name: Text)
-
-BadComparison is Shown {
-  fn text(self) -> Text {
-    match self {
-      :too_few_samples(samples) => "a comparison needs at least 2 samples, but was given {samples}"
-      :no_names => "a comparison needs the name of at least one statistic"
-      :repeated_name(name) => "the statistic {quoted(name)} is named twice"
-      :wrong_count(names, numbers) => {
-        "the measure returned {numbers.with_noun("number")} for {names.with_noun("name")}"
-      }
-      :not_finite(name) => "the measure's value for {quoted(name)} is infinite or not a number"
-    }
-  }
-}
-
 // Compares the graph with `samples` shuffled ones, each `attempts` attempts on from its neighbor in
 // a chain. `below` is as for `shuffle`. `measure` returns a number for each name, and is called
 // once for this graph and then once for each sample.

@@ -24,7 +24,7 @@ pub type Rejection = graph.Rejection
 pub type Comparison = report.Comparison
 pub type Statistic = report.Statistic
 pub type Warning = report.Warning
-pub type BadComparison = graph.BadComparison
+pub type BadComparison = report.BadComparison
 
 pub type Violation = feasibility.Violation
 pub type OutOfRange = feasibility.OutOfRange

@@ -14,7 +14,7 @@ part proofs/network
 
 import ./connectivity { Network, cut_off_by_links, is_cut_off, joining }
 import ./proofs/counting { fit_in_ints }
-import ./report { Comparison, quoted }
+import ./report { BadComparison, Comparison }
 import ./request { Degrees }
 
 pub type Graph {

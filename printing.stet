@@ -20,7 +20,7 @@ Comparison is Shown {
 
 // A statistic's name, for use in a sentence. It's printed as a table of one cell, so that it gets
 // just the replacements that it does in the report's table.
-pub fn quoted(name: Text) -> Text { "\"{unicode.format_table([[name]], []).trim_suffix("\n")}\"" }
+fn quoted(name: Text) -> Text { "\"{unicode.format_table([[name]], []).trim_suffix("\n")}\"" }
 
 fn Statistic.cells(self) -> List<Text> {
   // The observed value and the mean may differ only in places as small as the deviation's.

@@ -1,7 +1,7 @@
 // This file is only here for its proofs, and the package's users can't import it.
 
-import ./graph { BadComparison, Edge, Graph }
-import ./report { Comparison, are_all_close }
+import ./graph { Edge, Graph }
+import ./report { BadComparison, Comparison, are_all_close }
 import ./significance { are_tied }
 
 pub data OutOfNumbers {}
