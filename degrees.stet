@@ -77,7 +77,7 @@ pub fn build(degrees: Degrees) -> Graph fails Violation uses nothing {
   }
 
   if check(degrees) is some(violation) { fail violation }
-  built = graph.of_any_size(shape_of(degrees), construct.edges_for(degrees)) catch bad {
+  built = graph.make_graph(shape_of(degrees), construct.edges_for(degrees)) catch bad {
     panic("the construction went wrong: {bad}")
   }
 

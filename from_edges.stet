@@ -34,18 +34,22 @@ pub fn Graph.from_edges(shape: Shape, edges: [Edge]) -> Graph fails BadEdge {
   claim if succeeds { result.is_free() }
   claim if fails bad { is_true_fault(bad, shape, edges) }
   claim if count_over_limit(shape) is not none {
-    fails :too_many_nodes(_) and of_any_size never called
+    fails :too_many_nodes(_) and make_graph never called
   }
 
+  check_node_limit(shape)
+  make_graph(shape, edges)
+}
+
+fn check_node_limit(shape: Shape) fails BadEdge {
   (first_count, second_count) = shape.node_counts()
   if first_count > max_nodes { fail :too_many_nodes(first_count) }
   if second_count > max_nodes { fail :too_many_nodes(second_count) }
-  of_any_size(shape, edges)
 }
 
-// The same with no limit, for building from a list of degrees, which already has an item for each
-// node.
-pub fn of_any_size(shape: Shape, edges: [Edge]) -> Graph fails BadEdge {
+// Makes a graph with just these edges, however many nodes it has. `build` needs no limit on those,
+// since its caller's list of degrees already takes memory for each one.
+pub fn make_graph(shape: Shape, edges: [Edge]) -> Graph fails BadEdge {
   var movable = Set<Edge>()
   movable.reserve(edges.size)
   for done, edge in edges {
@@ -92,6 +96,7 @@ spec fn is_true_fault(bad: BadEdge, shape: Shape, edges: [Edge]) -> Bool {
   }
 }
 
+// This has its own copy of the limit, so that a slip in the code's can't change the claims too.
 spec fn count_over_limit(shape: Shape) -> Int? {
   match shape {
     :undirected(nodes) | :directed(nodes) if nodes > 100_000_000 => nodes

@@ -26,14 +26,13 @@ fn Shape.node_counts(self) -> (NodeCount, NodeCount) {
 }
 
 fn Shape.has_nodes(self, edge: Edge) -> Bool {
-  match self {
-    :undirected(nodes) | :directed(nodes) => 0 <= edge.0 < nodes and 0 <= edge.1 < nodes
-    :two_sided(left, right) => 0 <= edge.0 < left and 0 <= edge.1 < right
-  }
+  (first_count, second_count) = @node_counts()
+  0 <= edge.0 < first_count and 0 <= edge.1 < second_count
 }
 
 fn Shape.is_loop(self, edge: Edge) -> Bool { edge.0 == edge.1 and self is not :two_sided(_, _) }
 
+// A graph's sets hold an undirected edge with its lower node first, so that one lookup finds it.
 fn Shape.stored_form(self, edge: Edge) -> Edge {
   if self is :undirected(_) and edge.0 > edge.1 { (edge.1, edge.0) } else { edge }
 }
