@@ -29,7 +29,9 @@ pub fn Graph.compare<E>(
   for edit values in sampled { values.reverse() }
   swaps_made += @walk(samples - place, attempts, below, names, measure, edit sampled)
 
-  Comparison.of(place, swaps_made, samples * attempts, names, observed, sampled)
+  statistics = statistics_of(names, observed, sampled)
+  warnings = warnings_for(statistics, has_swaps: swaps_made != 0)
+  Comparison { place, swaps_made, swaps_attempted: samples * attempts, statistics, warnings }
 }
 
 fn check_comparison(samples: Int, names: [Text]) fails BadComparison {

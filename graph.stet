@@ -14,7 +14,7 @@ part proofs/network
 
 import ./connectivity { Network, cut_off_by_links, is_cut_off, joining }
 import ./proofs/counting { fit_in_ints }
-import ./report { BadComparison, Comparison }
+import ./report { BadComparison, Comparison, statistics_of, warnings_for }
 import ./request { Degrees }
 
 pub type Graph {

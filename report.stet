@@ -1,14 +1,10 @@
 // What a comparison found, or why it failed.
 
-part printing
+part printing, warnings
 
 import unicode { Align }
 import ./significance { Tails, are_tied }
 import ./spread { Spread }
-
-// Values that span no more than this may differ only by rounding. A tie goes by the values' own
-// size, so it allows for none near 0.
-const rounding_span = 1e-8
 
 pub data Comparison {
   // Where the given graph stands in the chain, which is how many samples come before it.
@@ -92,18 +88,11 @@ BadComparison is Shown {
 }
 
 // Each of the three lists has an item for each statistic.
-pub fn Comparison.of(
-  place: Int,
-  swaps_made: Int,
-  swaps_attempted: Int,
-  names: [Text],
-  observed: [F64],
-  sampled: [List<F64>],
-) -> Comparison {
+pub fn statistics_of(names: [Text], observed: [F64], sampled: [List<F64>]) -> List<Statistic> {
   places = sampled[0].size + 1
   tails = List.filled_by(names.size, at => Tails.of(observed[at], sampled[at]))
   corrected = significance.corrected(tails.map(tail => tail.two_sided), places)
-  statistics = List.filled_by(names.size, at => {
+  List.filled_by(names.size, at => {
     Spread { mean, deviation, z_score, correlation } = Spread.of(observed[at], sampled[at])
     Statistic {
       name: names[at],
@@ -119,45 +108,4 @@ pub fn Comparison.of(
       correlation,
     }
   })
-
-  var warnings: List<Warning> = if swaps_made == 0 { [:no_swaps] } else { [] }
-  for done, statistic in statistics {
-    invariant every earlier in statistics[..done] {
-      swaps_made == 0 or earlier.has_changed() or warnings.has(:never_changed(earlier.name))
-    }
-
-    invariant every earlier in statistics[..done] {
-      if earlier.may_be_rounding() { warnings.has(:maybe_rounding(earlier.name)) }
-    }
-
-    if statistic.is_correlated() { warnings.push(:correlated(statistic.name)) }
-    if swaps_made != 0 and not statistic.has_changed() {
-      warnings.push(:never_changed(statistic.name))
-    }
-
-    if statistic.may_be_rounding() { warnings.push(:maybe_rounding(statistic.name)) }
-  }
-
-  Comparison { place, swaps_made, swaps_attempted, statistics, warnings }
-}
-
-// Independent samples have a correlation of about 1/√N by chance, and one of 0.1 does little harm.
-fn Statistic.is_correlated(self) -> Bool {
-  @correlation is some(correlation) and correlation > max(0.1, 3.0 / F64(@sampled.size).sqrt())
-}
-
-fn Statistic.has_changed(self) -> Bool { not @sampled.all(value => are_tied(value, @observed)) }
-
-fn Statistic.may_be_rounding(self) -> Bool {
-  claim if are_all_close([@observed] + @sampled) { result == @has_changed() }
-
-  least = @sampled.min() else panic("there are no samples")
-  greatest = @sampled.max() else panic("there are no samples")
-  @has_changed() and max(greatest, @observed) - min(least, @observed) <= rounding_span
-}
-
-pub spec fn are_all_close(values: [F64]) -> Bool {
-  every a in values {
-    every b in values { a - b <= 1e-8 }
-  }
 }
