@@ -4,7 +4,7 @@ part printing, warnings
 
 import unicode { Align }
 import ./significance { Tails, are_tied }
-import ./spread { Spread }
+import ./spread { Spread, extremes }
 
 pub data Comparison {
   // Where the given graph stands in the chain, which is how many samples come before it.

@@ -7,8 +7,7 @@ pub data Spread { mean: F64, deviation: F64, z_score: F64?, correlation: F64? }
 
 // There have to be two samples or more, and every value has to be finite.
 pub fn Spread.of(observed: F64, sampled: [F64]) -> Spread {
-  least = sampled.min() else panic("there are no samples")
-  greatest = sampled.max() else panic("there are no samples")
+  (least, greatest) = extremes(sampled)
 
   // Scaling by a power of two keeps the digits, and stops sums and squares from leaving the range.
   (_, exponent) = max(least.abs(), greatest.abs()).frexp()
@@ -28,6 +27,12 @@ pub fn Spread.of(observed: F64, sampled: [F64]) -> Spread {
     z_score: (observed.ldexp(-exponent) - rough_mean - remainder) / deviation,
     correlation: math.exact_dot(differences[1..], differences[..sampled.size - 1]) / squares,
   }
+}
+
+// Returns the least sample and the greatest.
+pub fn extremes(sampled: [F64]) -> (F64, F64) {
+  (some(least), some(greatest)) = (sampled.min(), sampled.max()) else panic("there are no samples")
+  (least, greatest)
 }
 
 // The second part is what rounding left out of the first, which matters if the values are large and

@@ -40,8 +40,7 @@ fn Statistic.has_changed(self) -> Bool { not @sampled.all(value => are_tied(valu
 fn Statistic.may_be_rounding(self) -> Bool {
   claim if are_all_close([@observed] + @sampled) { result == @has_changed() }
 
-  least = @sampled.min() else panic("there are no samples")
-  greatest = @sampled.max() else panic("there are no samples")
+  (least, greatest) = extremes(@sampled)
   @has_changed() and max(greatest, @observed) - min(least, @observed) <= rounding_span
 }
 
