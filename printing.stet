@@ -23,8 +23,8 @@ Comparison is Shown {
 fn quoted(name: Text) -> Text { "\"{unicode.format_table([[name]], []).trim_suffix("\n")}\"" }
 
 fn Statistic.cells(self) -> List<Text> {
-  // The observed value and the mean may differ only in places as small as the deviation's.
-  finest = last_place(@deviation)
+  // The observed value and the mean may differ only in digits as small as the deviation's.
+  finest = last_power(@deviation)
   [
     @name,
     nearest(@observed, finest),
@@ -39,16 +39,16 @@ fn Statistic.cells(self) -> List<Text> {
   ]
 }
 
-// Keeps the value's significant digits, and every place down to 10^`place`.
-fn nearest(value: F64, place: Int = 0) -> Text {
-  "{rounded(value, min(place, last_place(value)), :half_even)}"
+// Keeps the value's significant digits, and every digit down to 10^`power`.
+fn nearest(value: F64, power: Int = 0) -> Text {
+  "{rounded(value, min(power, last_power(value)), :half_even)}"
 }
 
 // A p-value that was rounded down would overstate surprise.
-fn rounded_up(p: F64) -> Text { "{rounded(p, last_place(p), :ceiling)}" }
+fn rounded_up(p: F64) -> Text { "{rounded(p, last_power(p), :ceiling)}" }
 
 // The power of ten of the last digit that's worth printing. A whole part is always printed in full.
-fn last_place(value: F64) -> Int {
+fn last_power(value: F64) -> Int {
   (digits, exponent) = value.decimal_digits() else return 0
   if digits == 0 {
     0
@@ -57,12 +57,12 @@ fn last_place(value: F64) -> Int {
   }
 }
 
-// Rounds to a multiple of 10^`place`. It goes by the digits that the value prints as, so that 0.001
+// Rounds to a multiple of 10^`power`. It goes by the digits that the value prints as, so that 0.001
 // isn't rounded up for being a little more than that in binary.
-fn rounded(value: F64, place: Int, rounding: Round) -> F64 {
+fn rounded(value: F64, power: Int, rounding: Round) -> F64 {
   (digits, exponent) = value.decimal_digits() else return value
-  if exponent >= place { return value }
+  if exponent >= power { return value }
 
-  kept = digits.mul_div(1, 10.pow(place - exponent), rounding) else panic("it can only shrink")
-  F64.from_decimal(kept, place)
+  kept = digits.mul_div(1, 10.pow(power - exponent), rounding) else panic("it can only shrink")
+  F64.from_decimal(kept, power)
 }
