@@ -5,7 +5,8 @@ part proofs/replace, proofs/search
 import ./graph { Edge, crosses, has_all_or_none, have_same_ends }
 import ./proofs/counting { fit_in_ints, same_ends_in_group }
 
-pub type Network {
+// Each node's neighbors, and the space for searching through them.
+pub type Adjacency {
   pub readonly neighbors: List<List<Int>>,
   // The last search that reached each node. Searches have ever higher marks, so that none has to
   // clear what the others left.
@@ -22,21 +23,21 @@ pub type Network {
 // found. `work` is how many neighbors those had.
 type Search { mark: Int = 0, found: List<Int> = [], visited: Int = 0, work: Int = 0 }
 
-pub fn Network.of(node_count: Size, edges: [Edge]) -> Network {
+pub fn Adjacency.of(node_count: Size, edges: [Edge]) -> Adjacency {
   claim result.node_count() == node_count
   claim every pair: Edge { result.links(pair) == joining(edges, pair) }
 
-  var network = Network {
+  var adjacency = Adjacency {
     neighbors: List.filled(node_count, List<Int>()),
     marks: List.filled(node_count, 0),
   }
 
-  network.link(edges)
-  network
+  adjacency.link(edges)
+  adjacency
 }
 
 // Returns a node that has no path to node 0, if there is one.
-pub fn Network.find_unreachable(edit self) -> Int? {
+pub fn Adjacency.find_unreachable(edit self) -> Int? {
   claim @neighbors == old @neighbors
   claim (result is none) == @is_connected()
   claim if result is some(node) {
@@ -58,9 +59,9 @@ pub fn Network.find_unreachable(edit self) -> Int? {
   @marks.find_where(mark => mark != @last_mark)
 }
 
-// Replaces some edges of a connected network with others that have the same ends. If it would no
+// Replaces some edges of a connected graph with others that have the same ends. If it would no
 // longer be connected, this leaves its edges as they were, and returns false.
-pub fn Network.try_replace(edit self, removed: [Edge], added: [Edge]) -> Bool {
+pub fn Adjacency.try_replace(edit self, removed: [Edge], added: [Edge]) -> Bool {
   proved require @is_connected(), have_same_ends(removed, added)
   proved require every edge in removed { edge.0 != edge.1 }
   claim @is_connected()
@@ -95,7 +96,7 @@ pub fn Network.try_replace(edit self, removed: [Edge], added: [Edge]) -> Bool {
   true
 }
 
-fn Network.link(edit self, edges: [Edge]) {
+fn Adjacency.link(edit self, edges: [Edge]) {
   claim @node_count() == (old self).node_count()
   claim every pair: Edge {
     @links(pair) == (old self).links(pair) + joining(edges, pair)
@@ -111,7 +112,7 @@ fn Network.link(edit self, edges: [Edge]) {
   }
 }
 
-fn Network.unlink(edit self, edges: [Edge]) {
+fn Adjacency.unlink(edit self, edges: [Edge]) {
   claim @node_count() == (old self).node_count()
   claim every pair: Edge {
     @links(pair) == (old self).links(pair) - joining(edges, pair)
@@ -137,7 +138,7 @@ fn remove_neighbor(edit neighbors: List<Int>, node: Int) {
 
 // Searches from both nodes, and always advances the search that will have done less. In a
 // well-linked graph they soon meet, and a piece that's cut off costs only twice its own edges.
-fn Network.has_path(edit self, a: Int, b: Int) -> Bool {
+fn Adjacency.has_path(edit self, a: Int, b: Int) -> Bool {
   proved require a != b
   claim @neighbors == old @neighbors
   claim result == are_linked(@neighbors, a, b)
@@ -203,10 +204,10 @@ fn Search.visit(edit self, neighbors: [Int], edit marks: [Int]) {
 
 // The claims above are written in these terms.
 
-pub spec fn Network.node_count(self) -> Int { @neighbors.size }
+pub spec fn Adjacency.node_count(self) -> Int { @neighbors.size }
 
 // How many times the first node lists the second as a neighbor.
-pub spec fn Network.links(self, pair: Edge) -> Int {
+pub spec fn Adjacency.links(self, pair: Edge) -> Int {
   if 0 <= pair.0 < @neighbors.size { @neighbors[pair.0].count_of(pair.1) } else { 0 }
 }
 
@@ -216,17 +217,17 @@ pub spec fn joining(edges: [Edge], pair: Edge) -> Int {
 }
 
 // No group of nodes is cut off from the rest.
-pub spec fn Network.is_connected(self) -> Bool {
+pub spec fn Adjacency.is_connected(self) -> Bool {
   every node in 0..@neighbors.size { are_linked(@neighbors, 0, node) }
 }
 
-pub spec fn Network.is_connected_after(self, removed: [Edge], added: [Edge]) -> Bool {
+pub spec fn Adjacency.is_connected_after(self, removed: [Edge], added: [Edge]) -> Bool {
   every group: List<Int> {
     if @is_cut_off_after(group, removed, added) { has_all_or_none(group, @node_count()) }
   }
 }
 
-pub spec fn Network.is_cut_off_after(self, group: [Int], removed: [Edge], added: [Edge]) -> Bool {
+pub spec fn Adjacency.is_cut_off_after(self, group: [Int], removed: [Edge], added: [Edge]) -> Bool {
   every pair: Edge {
     if @links(pair) - joining(removed, pair) + joining(added, pair) > 0 { not crosses(pair, group) }
   }

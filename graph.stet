@@ -10,9 +10,9 @@ part shape
 part shuffle
 part swap
 part terms
-part proofs/network
+part proofs/adjacency
 
-import ./connectivity { Network, cut_off_by_links, is_cut_off, joining }
+import ./connectivity { Adjacency, cut_off_by_links, is_cut_off, joining }
 import ./proofs/counting { fit_in_ints }
 import ./report { BadComparison, Comparison, statistics_of, warnings_for }
 import ./request { Degrees }
@@ -24,7 +24,7 @@ pub type Graph {
   movable: Set<Edge>,
   frozen: Set<Edge> = Set(),
   // The same edges again, if the graph has to stay connected.
-  network: Network? = none,
+  adjacency: Adjacency? = none,
   // Pairs that may never be edges.
   forbidden: Set<Edge> = Set(),
 }
@@ -36,16 +36,16 @@ pub type Graph {
   claim describes(@shape, @degrees)
   claim has_degrees(@movable.keys() + @frozen.keys(), @degrees)
   // The neighbor lists hold exactly the graph's edges, once at each end.
-  claim if @network is some(network) {
-    @shape is :undirected(nodes) and network.node_count() == nodes
+  claim if @adjacency is some(adjacency) {
+    @shape is :undirected(nodes) and adjacency.node_count() == nodes
   }
-  claim if @network is some(network) {
+  claim if @adjacency is some(adjacency) {
     every pair: Edge {
-      network.links(pair)
+      adjacency.links(pair)
         == Int(@movable.has(@shape.stored_form(pair)) or @frozen.has(@shape.stored_form(pair)))
     }
   }
-  claim if @network is some(network) { network.is_connected() }
+  claim if @adjacency is some(adjacency) { adjacency.is_connected() }
   claim every method { @degrees == old @degrees and @shape == old @shape }
   claim every method except [keep_connected] {
     @is_kept_connected() == (old self).is_kept_connected()

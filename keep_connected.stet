@@ -16,8 +16,8 @@ NotConnected is Shown {
 pub fn Graph.is_kept_connected(self) -> Bool {
   claim if result { @is_connected() }
 
-  proof if @network is some(network) { network_matches(self, network) }
-  @network is not none
+  proof if @adjacency is some(adjacency) { adjacency_matches(self, adjacency) }
+  @adjacency is not none
 }
 
 // From now on, rejects any swap that would disconnect the graph. It has to be connected already.
@@ -35,10 +35,10 @@ pub fn Graph.keep_connected(edit self) fails NotConnected {
   claim if succeeds { @is_kept_connected() } else { identical(self, old self) }
 
   :undirected(nodes) = @shape else fail :not_undirected
-  var network = Network.of(nodes, @movable.keys() + @frozen.keys())
+  var adjacency = Adjacency.of(nodes, @movable.keys() + @frozen.keys())
   proof joined_once(@shape, @movable.keys() + @frozen.keys())
-  unreachable = network.find_unreachable()
-  proof network_matches(self, network)
+  unreachable = adjacency.find_unreachable()
+  proof adjacency_matches(self, adjacency)
   if unreachable is some(node) { fail :no_path(0, node) }
-  @network = network
+  @adjacency = adjacency
 }

@@ -68,13 +68,13 @@ fn Graph.rewire(edit self, removed: [Edge], added: [Edge]) fails Rejection {
 
   @check_removable(removed)
   @check_addable(added)
-  proof if @network is not none { swap_matches_network(self, removed, added) }
-  if edit @network is some(network) and not network.try_replace(removed, added) {
+  proof if @adjacency is not none { swap_matches_adjacency(self, removed, added) }
+  if edit @adjacency is some(adjacency) and not adjacency.try_replace(removed, added) {
     fail :disconnects
   }
 
   proof ends_are_known(@shape, removed, added)
-  proof if @network is not none {
+  proof if @adjacency is not none {
     joined_once(@shape, removed)
     joined_once(@shape, added)
   }

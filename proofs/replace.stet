@@ -2,23 +2,28 @@
 
 part of connectivity
 
-pub proof fn cut_off_by_links(network: Network, group: [Int]) {
-  claim is_cut_off(network.neighbors, group) == every pair: Edge {
-    if network.links(pair) > 0 { not crosses(pair, group) }
+pub proof fn cut_off_by_links(adjacency: Adjacency, group: [Int]) {
+  claim is_cut_off(adjacency.neighbors, group) == every pair: Edge {
+    if adjacency.links(pair) > 0 { not crosses(pair, group) }
   }
 
-  prove every node, list in network.neighbors {
-    every other in list { network.links((node, other)) > 0 }
+  prove every node, list in adjacency.neighbors {
+    every other in list { adjacency.links((node, other)) > 0 }
   }
 }
 
-spec fn is_replacement(before: Network, after: Network, removed: [Edge], added: [Edge]) -> Bool {
+spec fn is_replacement(
+  before: Adjacency,
+  after: Adjacency,
+  removed: [Edge],
+  added: [Edge],
+) -> Bool {
   after.node_count() == before.node_count() and every pair: Edge {
     after.links(pair) == before.links(pair) - joining(removed, pair) + joining(added, pair)
   }
 }
 
-proof fn connected_after(before: Network, after: Network, removed: [Edge], added: [Edge]) {
+proof fn connected_after(before: Adjacency, after: Adjacency, removed: [Edge], added: [Edge]) {
   require is_replacement(before, after, removed, added)
   claim after.is_connected() == before.is_connected_after(removed, added)
 
@@ -29,7 +34,7 @@ proof fn connected_after(before: Network, after: Network, removed: [Edge], added
   }
 }
 
-proof fn paths_keep_connected(before: Network, after: Network, removed: [Edge], added: [Edge]) {
+proof fn paths_keep_connected(before: Adjacency, after: Adjacency, removed: [Edge], added: [Edge]) {
   require before.is_connected(), is_replacement(before, after, removed, added)
   require every pair: Edge { before.links(pair) >= joining(removed, pair) }
   require have_same_ends(removed, added), removed.size >= 1
@@ -43,7 +48,7 @@ proof fn paths_keep_connected(before: Network, after: Network, removed: [Edge], 
     cut_off_by_links(after, group)
     cut_off_by_links(before, group)
 
-    // The new edges are in the network, so none of them leaves the group.
+    // The new edges are in the lists, so none of them leaves the group.
     prove every edge in added { not crosses(edge, group) }
 
     none_crosses(removed, added, group)

@@ -54,15 +54,15 @@ proof fn visit_is_sound(
   claim after.is_from(origin, neighbors, marks)
 }
 
-proof fn finished_search_is_closed(network: Network, search: Search, origin: Int) {
-  require search.is_from(origin, network.neighbors, network.marks)
-  claim if search.visited == search.found.size { is_cut_off(network.neighbors, search.found) }
+proof fn finished_search_is_closed(adjacency: Adjacency, search: Search, origin: Int) {
+  require search.is_from(origin, adjacency.neighbors, adjacency.marks)
+  claim if search.visited == search.found.size { is_cut_off(adjacency.neighbors, search.found) }
 
-  prove every node, list in network.neighbors {
+  prove every node, list in adjacency.neighbors {
     every other in list {
-      0 <= other < network.neighbors.size and network.neighbors[other].has(node)
+      0 <= other < adjacency.neighbors.size and adjacency.neighbors[other].has(node)
     }
   } by {
-    prove network.links((node, other)) > 0
+    prove adjacency.links((node, other)) > 0
   }
 }

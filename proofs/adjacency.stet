@@ -12,26 +12,26 @@ proof fn joined_once(shape: Shape, edges: [Edge]) {
   if not edges.is_empty() { joined_once(shape, edges[..edges.size - 1]) }
 }
 
-proof fn network_matches(graph: Graph, network: Network) {
-  require graph.shape is :undirected(nodes) and network.node_count() == nodes
-  require every pair: Edge { network.links(pair) == Int(graph.has(pair)) }
+proof fn adjacency_matches(graph: Graph, adjacency: Adjacency) {
+  require graph.shape is :undirected(nodes) and adjacency.node_count() == nodes
+  require every pair: Edge { adjacency.links(pair) == Int(graph.has(pair)) }
   claim every group: List<Int> {
-    graph.is_cut_off(group) == is_cut_off(network.neighbors, group)
+    graph.is_cut_off(group) == is_cut_off(adjacency.neighbors, group)
   } by {
-    cut_off_by_links(network, group)
+    cut_off_by_links(adjacency, group)
   }
 
-  claim graph.is_connected() == network.is_connected()
+  claim graph.is_connected() == adjacency.is_connected()
 }
 
-proof fn swap_matches_network(graph: Graph, removed: [Edge], added: [Edge]) {
+proof fn swap_matches_adjacency(graph: Graph, removed: [Edge], added: [Edge]) {
   require graph.can_remove(removed), graph.can_add(added)
   require graph.shape is :undirected(_), every edge in removed { edge.0 != edge.1 }
-  claim if graph.network is some(network) {
-    graph.is_connected_after(removed, added) == network.is_connected_after(removed, added)
+  claim if graph.adjacency is some(adjacency) {
+    graph.is_connected_after(removed, added) == adjacency.is_connected_after(removed, added)
   }
 
-  if graph.network is not none {
+  if graph.adjacency is not none {
     joined_once(graph.shape, removed)
 
     // No new edge is listed twice either.
