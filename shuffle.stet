@@ -19,7 +19,7 @@ pub fn Graph.shuffle<E>(edit self, attempts: Size, below: fn(Int) -> Int fails E
   var made = 0
   for _ in 0..attempts {
     is_long = has_obstacles and @movable.size >= 3 and draw(long_swap_odds, below) == 0
-    made += Int(if is_long { @try_long_swap(below) } else { @try_short_swap(below) })
+    made += Int(if is_long { @try_long_swap(below) } else { @try_swap_or_turn(below) })
   }
 
   made
@@ -40,7 +40,8 @@ fn draw<E>(limit: Int, below: fn(Int) -> Int fails E) -> Int fails E {
   number
 }
 
-fn Graph.try_short_swap<E>(edit self, below: fn(Int) -> Int fails E) -> Bool fails E {
+// Picks two edges, and swaps their ends or turns round the directed triangle that they're in.
+fn Graph.try_swap_or_turn<E>(edit self, below: fn(Int) -> Int fails E) -> Bool fails E {
   // These may be the same edge. Without that chance of staying put, two edges that can always be
   // swapped would be back where they began after any even number of attempts.
   (a, b) = @pick_edge(below)
@@ -61,8 +62,8 @@ fn Graph.try_short_swap<E>(edit self, below: fn(Int) -> Int fails E) -> Bool fai
 }
 
 // Deals out the second ends of three or more edges again. Frozen edges and forbidden pairs can
-// block every route of short swaps between two graphs, but one long swap can always make the whole
-// difference.
+// block every route of two-edge swaps and turns between two graphs, but one long swap can always
+// make the whole difference.
 fn Graph.try_long_swap<E>(edit self, below: fn(Int) -> Int fails E) -> Bool fails E {
   var count = 3
   while count < @movable.size and draw(2, below) == 0 { count += 1 }

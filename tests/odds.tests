@@ -47,7 +47,7 @@ fn kept_connected(graphs: [Graph]) -> List<Graph> {
   kept
 }
 
-test "short swaps favor no small graph" {
+test "swaps of two edges and turns of triangles favor no small graph" {
   shape = each(Shape.undirected(5), :directed(4), :two_sided(3, 3))
   for _, graphs in model.all_graphs(shape).group_by(edges => model.degrees_of(shape, edges)) {
     expect_no_bias(graphs.map(edges => Graph.from_edges(shape, edges)))
