@@ -86,8 +86,9 @@ pub fn Adjacency.try_replace(edit self, removed: [Edge], added: [Edge]) -> Bool 
       prove not after.is_connected()
       @unlink(added)
       @link(removed)
-      proof connected_after(old self, self, [], [])
-      proof connected_after(old self, old self, [], [])
+
+      // The links are as they were, but a node's neighbors may now be in another order.
+      proof same_links_keep_connected(old self, self)
       return false
     }
   }

@@ -1,4 +1,5 @@
-// This file is only here for its proofs, and the package's users can't import it.
+// This file is only here for its proofs, and the package's users can't import it. It can't move to
+// proofs/, because Stet proves a file of this name with the modules in its own folder and below.
 
 import ./graph { Edge, Graph }
 import ./report { BadComparison, Comparison, are_all_close }

@@ -34,6 +34,16 @@ proof fn connected_after(before: Adjacency, after: Adjacency, removed: [Edge], a
   }
 }
 
+proof fn same_links_keep_connected(before: Adjacency, after: Adjacency) {
+  require before.is_connected(), is_replacement(before, after, [], [])
+  claim after.is_connected()
+
+  // With no edges replaced, is_connected_after says that `before` is connected in terms of its
+  // links alone, which have no order. Each of the two is connected exactly when that holds.
+  connected_after(before, before, [], [])
+  connected_after(before, after, [], [])
+}
+
 proof fn paths_keep_connected(before: Adjacency, after: Adjacency, removed: [Edge], added: [Edge]) {
   require before.is_connected(), is_replacement(before, after, removed, added)
   require every pair: Edge { before.links(pair) >= joining(removed, pair) }
