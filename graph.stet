@@ -1,5 +1,5 @@
-// A graph without self-loops or repeated edges, whose degrees never change. This file has
-// what it holds and the rules that it always keeps, and each job on it has a part of its own.
+// A graph without self-loops or repeated edges, whose degrees never change. This file has what it
+// holds and the rules that it always keeps. Each job on it has a part of its own.
 
 part compare
 part forbid

@@ -1,5 +1,6 @@
-// This file is only here for its proofs, and the package's users can't import it. It can't move to
-// proofs/, because Stet proves a file of this name with the modules in its own folder and below.
+// This file is only here for its proofs, and the package's users can't import it. A file of this
+// name has Stet prove the modules that it imports as a library, for all callers. That takes in only
+// those in its own folder and below, so it's here and not in proofs/.
 
 import ./graph { Edge, Graph }
 import ./report { BadComparison, Comparison, are_all_close }
