@@ -13,7 +13,9 @@ pub fn warnings_for(statistics: [Statistic], has_swaps: Bool) -> List<Warning> {
   }
 
   claim every statistic in statistics {
-    if statistic.may_be_rounding() { result.has(:maybe_rounding(statistic.name)) }
+    if statistic.has_changed() and are_all_close([statistic.observed] + statistic.sampled) {
+      result.has(:maybe_rounding(statistic.name))
+    }
   }
 
   first: List<Warning> = if has_swaps { [] } else { [:no_swaps] }
