@@ -132,7 +132,7 @@ test "a long chain in which no swap is made has no extra shuffle" {
   expect report.swaps_made == 0 and report.swaps_attempted == 990
 }
 
-data OutOfNumbers { asked: Int }
+data CantDraw { asked: Int }
 data CantMeasure { calls: Int }
 
 test "a bad request is refused before anything is measured or drawn" {
@@ -213,12 +213,12 @@ test "a failure of the random numbers is passed on, wherever one is asked for" {
     2,
     n => {
       asked += 1
-      if asked == bad_at { fail OutOfNumbers { asked } }
+      if asked == bad_at { fail CantDraw { asked } }
       rng.below(n)
     },
     ["edges"],
     sample => [F64(sample.edge_count())],
-  ) fails OutOfNumbers { asked: failed_at } and failed_at == bad_at
+  ) fails CantDraw { asked: failed_at } and failed_at == bad_at
   expect asked == bad_at
 }
 
@@ -231,7 +231,7 @@ test "the measure and the random numbers may fail in different ways, after swaps
     100,
     n => {
       asked += 1
-      if asked > last_number { fail OutOfNumbers { asked } }
+      if asked > last_number { fail CantDraw { asked } }
       rng.below(n)
     },
     ["triangles"],
@@ -242,7 +242,7 @@ test "the measure and the random numbers may fail in different ways, after swaps
     },
   ) catch problem {
     match problem {
-      OutOfNumbers(failure) => expect failure.asked == 1_001
+      CantDraw(failure) => expect failure.asked == 1_001
       CantMeasure(failure) => expect failure.calls == 5 and last_number == 1_000_000
       BadComparison(_) => expect false
     }

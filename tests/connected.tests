@@ -1,11 +1,10 @@
 import degrees { Degrees, Edge, Graph, build_connected, check, check_connected }
 import random
+import ./helpers { diagonal }
 import ./model
 
-fn ring(nodes: Size) -> List<Edge> { List.filled_by(nodes, node => (node, (node + 1) % nodes)) }
-
 test "a swap that would split a ring is rejected" {
-  var graph = Graph.from_edges(:undirected(6), ring(6))
+  var graph = Graph.from_edges(:undirected(6), diagonal(6, 1))
   expect not graph.is_kept_connected()
   graph.keep_connected()
   before = graph.edges()
@@ -19,7 +18,7 @@ test "only a connected, undirected graph can be kept connected" {
   expect split.keep_connected() fails :no_path(0, 2)
   expect not split.is_kept_connected()
 
-  var directed = Graph.from_edges(:directed(3), ring(3))
+  var directed = Graph.from_edges(:directed(3), diagonal(3, 1))
   expect directed.keep_connected() fails :not_undirected
 }
 
@@ -34,16 +33,11 @@ expect why_not_connected(Graph.from_edges(:two_sided(1, 1), [(0, 0)]))
 expect why_not_connected(Graph.from_edges(:undirected(3), [(0, 2)]))
   == "the graph isn't connected, since node 0 has no path to node 1"
 
-fn can_keep_connected(take graph: Graph) -> Bool {
-  graph.keep_connected() catch _ { return false }
-  true
-}
-
 test "every small graph that's connected can be kept so" {
   nodes = each(0..6)
   for edges in model.all_graphs(:undirected(nodes)) {
-    graph = Graph.from_edges(:undirected(nodes), edges)
-    expect can_keep_connected(graph) == model.is_connected(nodes, edges)
+    var graph = Graph.from_edges(:undirected(nodes), edges)
+    expect (graph.keep_connected() succeeds) == model.is_connected(nodes, edges)
   }
 }
 

@@ -85,11 +85,6 @@ test "a new graph has no pair forbidden" {
   expect not model.pairs(3, 3).any(pair => graph.is_forbidden(pair))
 }
 
-fn was_forbidden(edit graph: Graph, pair: Edge) -> Bool {
-  graph.forbid(pair) catch _ { return false }
-  true
-}
-
 test "a run of changes agrees with a plain list of forbidden pairs" (seed: Int) {
   var rng = random.new(seed)
   for shape in [Shape.undirected(6), :directed(5), :two_sided(4, 6)] {
@@ -106,7 +101,7 @@ test "a run of changes agrees with a plain list of forbidden pairs" (seed: Int) 
       listed = model.as_listed(shape, pair)
       if rng.chance(0.5) {
         can_forbid = possible.has(listed) and not expected.has(listed)
-        expect was_forbidden(edit graph, pair) == can_forbid
+        expect (graph.forbid(pair) succeeds) == can_forbid
         if can_forbid { forbidden.push(listed) }
       } else {
         graph.allow(pair)

@@ -39,7 +39,8 @@ pub fn avoiding(graphs: [Graph], forbidden: [Edge]) -> List<Graph> {
     .map(graph => with_forbidden(graph, forbidden))
 }
 
-// Links each left node to the right node that's `shift` further on.
+// Links each node to the one that's `shift` further round. Unless the graph is two-sided, a shift
+// of 1 makes a ring.
 pub fn diagonal(nodes: Size, shift: Int) -> List<Edge> {
   List.filled_by(nodes, node => (node, (node + shift) % nodes))
 }
@@ -52,10 +53,10 @@ pub fn friends() -> Graph {
   with_frozen(graph, [(0, 5)])
 }
 
+// Counts the triangles of an undirected graph, each as a path from its lowest node to its highest.
 pub fn count_triangles(graph: Graph) -> F64 {
-  F64(graph.edges().sum(((a, b)) => {
-    List.filled_by(12, c => c).count(c => c > b and graph.has((a, c)) and graph.has((b, c)))
-  }))
+  edges = graph.edges()
+  F64(edges.sum(((a, b)) => edges.count(((from, c)) => from == b and graph.has((a, c)))))
 }
 
 pub fn star(leaves: Size) -> Graph {

@@ -41,8 +41,12 @@ fn expect_no_bias(graphs: [Graph]) {
   expect reached.size == graphs.size
 }
 
+// Those of the graphs that are connected, each of which is then kept so.
 fn kept_connected(graphs: [Graph]) -> List<Graph> {
-  var kept = graphs.filter(graph => model.is_connected(6, graph.edges()))
+  var kept = graphs.filter(graph => {
+    graph.shape is :undirected(nodes) and model.is_connected(nodes, graph.edges())
+  })
+
   for edit graph in kept { graph.keep_connected() }
   kept
 }
@@ -163,13 +167,13 @@ test "a long swap can move any number of edges past forbidden pairs" {
 // The numbers that give each of the `count` movable edges the second end of the next.
 fn move_every_edge(shape: Shape, count: Int) -> List<Int> {
   choose_longest = List.filled(count - 2, 0)
-  pick_each_edge = List.filled_by(count, n => n).flat_map(n => pick(shape, n))
+  pick_each_edge = List.filled_by(count, n => n).flat_map(n => numbers_to_pick(shape, n))
   trade_with_previous = List.filled_by(count - 1, n => n)
   choose_longest + pick_each_edge + trade_with_previous
 }
 
 // The numbers that pick the movable edge at this position, with its ends as they're listed.
-fn pick(shape: Shape, position: Int) -> List<Int> {
+fn numbers_to_pick(shape: Shape, position: Int) -> List<Int> {
   if shape is :undirected(_) { [position, 0] } else { [position] }
 }
 
@@ -181,7 +185,7 @@ test "a short swap can pick any edge of a large graph" {
     other = edges.size - 1 - at
     (c, d) = edges[other]
     var graph = copy start
-    expect_one_swap(edit graph, pick(shape, at) + pick(shape, other))
+    expect_one_swap(edit graph, numbers_to_pick(shape, at) + numbers_to_pick(shape, other))
     expect graph.has((a, d)) and graph.has((c, b))
   }
 }

@@ -38,14 +38,9 @@ test "a swap in a small graph is made exactly when it gives another simple graph
       for second in names {
         var graph = Graph.from_edges(shape, edges)
         expected = model.swapped(shape, edges, first, second)
-        expect was_swapped(edit graph, first, second) == (expected is not none)
+        expect (graph.swap(first, second) succeeds) == (expected is not none)
         expect graph.edges() == (expected else edges)
       }
     }
   }
-}
-
-fn was_swapped(edit graph: Graph, first: Edge, second: Edge) -> Bool {
-  graph.swap(first, second) catch _ { return false }
-  true
 }

@@ -124,9 +124,9 @@ fn plain_warnings(report: Comparison) -> List<Warning> {
 
 // Values that change never, seldom or often, by steps on either side of a tie and of rounding.
 fn drawn_values(count: Size, edit rng: random.Rng) -> List<F64> {
-  base = pick([0.0, 1e-9, 1.0, -1_000.0, 1e6, -1e300], edit rng)
-  step = pick([1e-300, 7e-13, 7e-10, 5e-9, 7e-9, 2e-8, 1.0, 8e307], edit rng)
-  chance = pick([0.0, 0.05, 1.0], edit rng)
+  base = one_of([0.0, 1e-9, 1.0, -1_000.0, 1e6, -1e300], edit rng)
+  step = one_of([1e-300, 7e-13, 7e-10, 5e-9, 7e-9, 2e-8, 1.0, 8e307], edit rng)
+  chance = one_of([0.0, 0.05, 1.0], edit rng)
   var value = base
   List.filled_by(count, _ => {
     if rng.chance(chance) { value = base + step * F64(rng.below(3) - 1) }
@@ -134,7 +134,7 @@ fn drawn_values(count: Size, edit rng: random.Rng) -> List<F64> {
   })
 }
 
-fn pick(choices: [F64], edit rng: random.Rng) -> F64 { choices[rng.below(choices.size)] }
+fn one_of(choices: [F64], edit rng: random.Rng) -> F64 { choices[rng.below(choices.size)] }
 
 test "a report has just the warnings that its values call for, in order" (seed: Int) {
   var rng = random.new(seed)
