@@ -5,7 +5,7 @@ import random
 import runtime
 import sim
 import tasks
-import ./helpers { count_triangles, friends, star, with_forbidden, with_frozen }
+import ./graph_helpers { count_triangles, friends, star, with_forbidden, with_frozen }
 import ./model
 
 test "the network is measured first, then each sample, which meets its conditions" {

@@ -1,6 +1,6 @@
 import degrees { Degrees, Edge, Graph, build_connected, check, check_connected }
 import random
-import ./helpers { diagonal }
+import ./graph_helpers { diagonal }
 import ./model
 
 test "a swap that would split a ring is rejected" {

@@ -2,7 +2,7 @@
 
 import degrees { Degrees, Edge, Graph, Shape, build }
 import random
-import ./helpers { diagonal, graphs_like, with_forbidden, with_frozen }
+import ./graph_helpers { diagonal, edge_lists_with_degrees_of, with_forbidden, with_frozen }
 import ./model
 
 // Shuffles many copies of `start`, and applies a chi-squared test to the results.
@@ -50,7 +50,7 @@ test "each graph with the degrees comes up equally often" {
     )
   )
 
-  expect_fair(start, 200, graphs_like(start))
+  expect_fair(start, 200, edge_lists_with_degrees_of(start))
 }
 
 test "a shuffle can reach every small graph with the same degrees" {
@@ -87,7 +87,7 @@ test "each graph with the frozen edges comes up equally often" {
   expect_fair(
     with_frozen(graph, [frozen]),
     200,
-    graphs_like(graph).filter(edges => edges.has(frozen)),
+    edge_lists_with_degrees_of(graph).filter(edges => edges.has(frozen)),
   )
 }
 
@@ -97,7 +97,10 @@ test "a shuffle can reach every small graph with the same frozen edges" (seed: I
     edges = model.possible_edges(shape).filter(_ => rng.chance(0.6))
     frozen = edges.filter(_ => rng.chance(0.4))
     graph = with_frozen(Graph.from_edges(shape, edges), frozen)
-    expect_to_reach(graph, graphs_like(graph).filter(other => frozen.all(edge => other.has(edge))))
+    expect_to_reach(
+      graph,
+      edge_lists_with_degrees_of(graph).filter(other => frozen.all(edge => other.has(edge))),
+    )
   }
 }
 
@@ -107,7 +110,11 @@ test "each connected graph comes up equally often" {
     [(0, 1), (1, 2), (2, 3), (3, 4), (4, 5)] + each([], [(0, 5)], [(0, 2)]),
   )
   start.keep_connected()
-  expect_fair(start, 200, graphs_like(start).filter(edges => model.is_connected(6, edges)))
+  expect_fair(
+    start,
+    200,
+    edge_lists_with_degrees_of(start).filter(edges => model.is_connected(6, edges)),
+  )
 }
 
 test "a shuffle can reach every small connected graph with the same frozen edges" {
@@ -152,7 +159,7 @@ test "a shuffle can reach every small graph that avoids the forbidden pairs" (se
     forbidden = model.possible_edges(shape).filter(pair => not edges.has(pair) and rng.chance(0.4))
     frozen = edges.filter(_ => rng.chance(0.1))
     graph = with_forbidden(with_frozen(Graph.from_edges(shape, edges), frozen), forbidden)
-    expect_to_reach(graph, graphs_like(graph).filter(other => {
+    expect_to_reach(graph, edge_lists_with_degrees_of(graph).filter(other => {
       frozen.all(edge => other.has(edge)) and not forbidden.any(pair => other.has(pair))
     }))
   }

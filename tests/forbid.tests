@@ -1,6 +1,6 @@
 import degrees { BadPair, Edge, Graph, Shape, build, build_connected }
 import random
-import ./helpers { with_forbidden }
+import ./graph_helpers { with_forbidden }
 import ./model
 
 test "an undirected pair can't be linked either way round, until it's allowed" {

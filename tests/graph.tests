@@ -1,5 +1,5 @@
 import degrees { Edge, Graph, Shape }
-import ./helpers { diagonal }
+import ./graph_helpers { diagonal }
 import ./model
 
 test "an undirected edge is the same either way round" {

@@ -2,7 +2,7 @@
 // finds a bias that's far too small to show in samples.
 
 import degrees { Edge, Graph, Shape }
-import ./helpers { all_like, avoiding, diagonal, with_forbidden, with_frozen }
+import ./graph_helpers { avoiding, diagonal, rewired_graphs, with_forbidden, with_frozen }
 import ./model
 import ./runs { Run }
 
@@ -60,17 +60,19 @@ test "swaps of two edges and turns of triangles favor no small graph" {
 
 test "short swaps favor no connected graph" {
   edges = [(0, 1), (1, 2), (2, 3), (3, 4), (4, 5)] + each([], [(0, 5)], [(0, 2)])
-  expect_no_bias(kept_connected(all_like(:undirected(6), edges, [])))
+  expect_no_bias(kept_connected(rewired_graphs(:undirected(6), edges)))
 }
 
 // In each of these, some graphs allow more long swaps than others.
 test "long swaps favor no graph" {
   graphs = each(
-    all_like(:undirected(6), [(0, 1), (2, 3), (4, 5)], [(0, 2), (0, 3), (1, 4)]),
-    all_like(:directed(4), [(0, 1), (1, 2), (2, 3), (3, 0)], [(0, 2)]),
-    all_like(:two_sided(3, 4), [(0, 0), (0, 1), (1, 2), (2, 3)], [(1, 0), (2, 1)]),
-    kept_connected(all_like(:undirected(6), [(0, 1), (2, 3), (4, 5)], [(0, 2), (0, 3), (1, 4)])),
-    kept_connected(all_like(:undirected(6), [(0, 1), (2, 3), (4, 5)], [(1, 2), (3, 4)])),
+    rewired_graphs(:undirected(6), [(0, 1), (2, 3), (4, 5)], [(0, 2), (0, 3), (1, 4)]),
+    rewired_graphs(:directed(4), [(0, 1), (1, 2), (2, 3), (3, 0)], [(0, 2)]),
+    rewired_graphs(:two_sided(3, 4), [(0, 0), (0, 1), (1, 2), (2, 3)], [(1, 0), (2, 1)]),
+    kept_connected(
+      rewired_graphs(:undirected(6), [(0, 1), (2, 3), (4, 5)], [(0, 2), (0, 3), (1, 4)])
+    ),
+    kept_connected(rewired_graphs(:undirected(6), [(0, 1), (2, 3), (4, 5)], [(1, 2), (3, 4)])),
   )
 
   expect graphs.size > 2
@@ -80,13 +82,13 @@ test "long swaps favor no graph" {
 test "a long swap turns undirected edges round" {
   // Only the ring 0-1-2-3-4-5-0 is free, and a graph has every second edge of it.
   frozen = model.possible_edges(:undirected(6)).filter(((a, b)) => b - a != 1 and b - a != 5)
-  graphs = all_like(:undirected(6), [(0, 1), (2, 3), (4, 5)], frozen)
+  graphs = rewired_graphs(:undirected(6), [(0, 1), (2, 3), (4, 5)], frozen)
   expect graphs.size == 2
   expect_no_bias(graphs)
 }
 
 test "a long swap gets past a single frozen edge in a directed graph" {
-  graphs = all_like(:directed(4), [(0, 1), (1, 2), (2, 3)], [(0, 3)])
+  graphs = rewired_graphs(:directed(4), [(0, 1), (1, 2), (2, 3)], [(0, 3)])
   expect graphs.size == 2
   expect_no_bias(graphs)
 }
@@ -94,10 +96,10 @@ test "a long swap gets past a single frozen edge in a directed graph" {
 test "forbidden pairs favor no graph, alone or with the other conditions" {
   matching: List<Edge> = [(0, 1), (2, 3), (4, 5)]
   graphs = each(
-    avoiding(all_like(:undirected(6), matching, []), [(0, 2), (0, 3), (1, 4)]),
-    avoiding(all_like(:directed(4), diagonal(4, 1), []), [(0, 2)]),
-    avoiding(all_like(:two_sided(3, 4), [(0, 0), (0, 1), (1, 2), (2, 3)], []), [(1, 0), (2, 1)]),
-    avoiding(kept_connected(all_like(:undirected(6), matching, [(1, 2), (3, 4)])), [(0, 3)]),
+    avoiding(rewired_graphs(:undirected(6), matching), [(0, 2), (0, 3), (1, 4)]),
+    avoiding(rewired_graphs(:directed(4), diagonal(4, 1)), [(0, 2)]),
+    avoiding(rewired_graphs(:two_sided(3, 4), [(0, 0), (0, 1), (1, 2), (2, 3)]), [(1, 0), (2, 1)]),
+    avoiding(kept_connected(rewired_graphs(:undirected(6), matching, [(1, 2), (3, 4)])), [(0, 3)]),
   )
 
   expect graphs.size > 2
@@ -107,9 +109,9 @@ test "forbidden pairs favor no graph, alone or with the other conditions" {
 test "a long swap gets past forbidden pairs that block every short one" {
   off_ring = model.possible_edges(:undirected(6)).filter(((a, b)) => b - a != 1 and b - a != 5)
   graphs = each(
-    avoiding(all_like(:undirected(6), [(0, 1), (2, 3), (4, 5)], []), off_ring),
-    avoiding(all_like(:directed(4), [(0, 1), (1, 2), (2, 3)], []), [(0, 3)]),
-    avoiding(all_like(:two_sided(4, 4), diagonal(4, 0), []), diagonal(4, 2) + diagonal(4, 3)),
+    avoiding(rewired_graphs(:undirected(6), [(0, 1), (2, 3), (4, 5)]), off_ring),
+    avoiding(rewired_graphs(:directed(4), [(0, 1), (1, 2), (2, 3)]), [(0, 3)]),
+    avoiding(rewired_graphs(:two_sided(4, 4), diagonal(4, 0)), diagonal(4, 2) + diagonal(4, 3)),
   )
 
   expect graphs.size == 2

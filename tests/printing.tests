@@ -1,6 +1,7 @@
 import degrees { BadComparison, Comparison, Statistic, Warning }
 import random
-import ./helpers { report_of, report_with_warnings, star, statistic_of }
+import ./graph_helpers { star }
+import ./report_helpers { report_of, report_with_warnings, statistic_of }
 
 test "a report prints as a table, with a line for each statistic" {
   report = report_of(["triangles", "größe"], [[10.0, 1.0, 2.0, 3.0, 10.0], List.filled(5, 0.25)])

@@ -2,7 +2,8 @@
 
 import degrees { Graph, Statistic, Warning }
 import random
-import ./helpers { count_triangles, friends, p_values, report_of, star, statistic_of }
+import ./graph_helpers { count_triangles, friends, star }
+import ./report_helpers { p_values, report_of, statistic_of }
 
 fn is_near(value: F64?, expected: F64, tolerance: F64) -> Bool {
   value is some(number) and number.is_near(expected, tolerance)

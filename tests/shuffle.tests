@@ -3,7 +3,7 @@ import random
 import runtime
 import sim
 import tasks
-import ./helpers { diagonal, friends, star, with_forbidden, with_frozen }
+import ./graph_helpers { diagonal, friends, star, with_forbidden, with_frozen }
 import ./model
 
 fn shuffled(take graph: Graph, attempts: Size, seed: Int) -> List<Edge> {

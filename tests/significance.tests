@@ -3,8 +3,9 @@
 import degrees { Comparison, Graph }
 import math
 import random
-import ./helpers { all_like, avoiding, p_values, report_of, statistic_of }
+import ./graph_helpers { avoiding, rewired_graphs }
 import ./model
+import ./report_helpers { p_values, report_of, statistic_of }
 import ./runs { Run }
 
 test "the given graph counts as one of the chain, in both tails" {
@@ -109,12 +110,12 @@ fn all_outcomes(graphs: [Graph], samples: Int) -> List<Outcome> {
 test "a fair draw's p-value is x or less with a chance of at most x" {
   set_time_limit(120s)
   (graphs, samples) = each(
-    (all_like(:two_sided(2, 3), [(0, 0), (0, 1), (1, 2)], []), 4),
-    (all_like(:two_sided(3, 3), [(0, 0), (0, 1), (1, 0), (2, 2)], []), 3),
-    (all_like(:directed(3), [(0, 1), (1, 2), (2, 0)], []), 4),
-    (all_like(:directed(4), [(0, 1), (1, 2), (2, 3)], [(0, 3)]), 2),
-    (all_like(:undirected(4), [(0, 1), (2, 3)], []), 3),
-    (avoiding(all_like(:two_sided(3, 3), [(0, 0), (1, 1), (2, 2)], []), [(0, 1)]), 2),
+    (rewired_graphs(:two_sided(2, 3), [(0, 0), (0, 1), (1, 2)]), 4),
+    (rewired_graphs(:two_sided(3, 3), [(0, 0), (0, 1), (1, 0), (2, 2)]), 3),
+    (rewired_graphs(:directed(3), [(0, 1), (1, 2), (2, 0)]), 4),
+    (rewired_graphs(:directed(4), [(0, 1), (1, 2), (2, 3)], [(0, 3)]), 2),
+    (rewired_graphs(:undirected(4), [(0, 1), (2, 3)]), 3),
+    (avoiding(rewired_graphs(:two_sided(3, 3), [(0, 0), (1, 1), (2, 2)]), [(0, 1)]), 2),
   )
 
   outcomes = all_outcomes(graphs, samples)

@@ -2,11 +2,9 @@
 
 import degrees { Comparison, Graph, Statistic, Warning }
 import random
-import ./helpers {
-  count_triangles, diagonal, friends, p_values, report_of, report_with_warnings, with_forbidden,
-  with_frozen,
-}
+import ./graph_helpers { count_triangles, diagonal, friends, with_forbidden, with_frozen }
 import ./model
+import ./report_helpers { p_values, report_of, report_with_warnings }
 
 fn sentences(report: Comparison) -> List<Text> { report.warnings.map(warning => "{warning}") }
 

@@ -1,10 +1,10 @@
 // Makes the graphs that several files of tests use.
 
-import degrees { Comparison, Edge, Graph, Shape, Statistic }
-import random
+import degrees { Edge, Graph, Shape }
 import ./model
 
-pub fn graphs_like(graph: Graph) -> List<List<Edge>> {
+// The edges of every graph with this one's degrees, whatever conditions it has.
+pub fn edge_lists_with_degrees_of(graph: Graph) -> List<List<Edge>> {
   model.all_graphs(graph.shape)
     .filter(edges => model.degrees_of(graph.shape, edges) == graph.degrees)
 }
@@ -25,9 +25,9 @@ pub fn with_forbidden(take graph: Graph, forbidden: [Edge]) -> Graph {
   graph
 }
 
-// Every graph that has these frozen edges, and the same degrees as these edges give.
-pub fn all_like(shape: Shape, movable: [Edge], frozen: [Edge]) -> List<Graph> {
-  graphs_like(Graph.from_edges(shape, movable + frozen))
+// Every graph that has the degrees that these edges give, and has the frozen ones, frozen.
+pub fn rewired_graphs(shape: Shape, movable: [Edge], frozen: [Edge] = []) -> List<Graph> {
+  edge_lists_with_degrees_of(Graph.from_edges(shape, movable + frozen))
     .filter(edges => frozen.all(edge => edges.has(edge)))
     .map(edges => with_frozen(Graph.from_edges(shape, edges), frozen))
 }
@@ -61,41 +61,4 @@ pub fn count_triangles(graph: Graph) -> F64 {
 
 pub fn star(leaves: Size) -> Graph {
   Graph.from_edges(:undirected(leaves + 1), List.filled_by(leaves, n => (0, n + 1)))
-}
-
-// Compares a graph by a measure that ignores it. Each list has one statistic's values in the order
-// that they're measured, so the observed one is first. `place` is the first random number, and if
-// it's 0 the samples stay in that order.
-pub fn report_of(
-  names: [Text],
-  values: [List<F64>],
-  attempts: Size = 4,
-  place: Int = 0,
-) -> Comparison {
-  var rng = random.new(1), is_place_drawn = false, calls = 0
-  graph = Graph.from_edges(:two_sided(2, 2), [(0, 0), (1, 1)])
-  graph.compare(
-    values[0].size - 1,
-    attempts,
-    n => if replace(edit is_place_drawn, true) { rng.below(n) } else { place },
-    names,
-    _ => {
-      calls += 1
-      values.map(list => list[calls - 1])
-    },
-  )
-}
-
-// Of these three statistics, the first never changes, the second creeps up and the third climbs.
-pub fn report_with_warnings(names: [Text], attempts: Size = 30) -> Comparison {
-  calls = List.filled_by(1_000, at => F64(at + 1))
-  report_of(names, [calls.map(_ => 7.0), calls.map(k => k * 1e-12), calls], attempts)
-}
-
-pub fn statistic_of(observed: F64, sampled: [F64]) -> Statistic {
-  report_of(["x"], [[observed] + sampled]).statistics[0]
-}
-
-pub fn p_values(statistic: Statistic) -> [F64; 4] {
-  [statistic.upper_p, statistic.lower_p, statistic.two_sided_p, statistic.corrected_p]
 }
