@@ -25,6 +25,14 @@ pub fn with_forbidden(take graph: Graph, forbidden: [Edge]) -> Graph {
   graph
 }
 
+// Freezes each of the pairs that's an edge, and forbids each that isn't. Either way, no swap can
+// change it, so one test can try both.
+pub fn with_fixed(take graph: Graph, pairs: [Edge]) -> Graph {
+  linked = pairs.filter(pair => graph.has(pair))
+  unlinked = pairs.filter(pair => not graph.has(pair))
+  with_forbidden(with_frozen(graph, linked), unlinked)
+}
+
 // Every graph that has the degrees that these edges give, and has the frozen ones, frozen.
 pub fn rewired_graphs(shape: Shape, movable: [Edge], frozen: [Edge] = []) -> List<Graph> {
   edge_lists_with_degrees_of(Graph.from_edges(shape, movable + frozen))

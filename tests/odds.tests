@@ -2,7 +2,7 @@
 // finds a bias that's far too small to show in samples.
 
 import degrees { Edge, Graph, Shape }
-import ./graph_helpers { avoiding, diagonal, rewired_graphs, with_forbidden, with_frozen }
+import ./graph_helpers { avoiding, diagonal, rewired_graphs, with_fixed }
 import ./model
 import ./runs { Run }
 
@@ -63,57 +63,53 @@ test "short swaps favor no connected graph" {
   expect_no_bias(kept_connected(rewired_graphs(:undirected(6), edges)))
 }
 
+// Every way to rewire the movable edges, with the fixed pairs either frozen edges or forbidden.
+fn rewired_past(shape: Shape, movable: [Edge], fixed: [Edge], is_frozen: Bool) -> List<Graph> {
+  if is_frozen {
+    rewired_graphs(shape, movable, fixed)
+  } else {
+    avoiding(rewired_graphs(shape, movable), fixed)
+  }
+}
+
+const matching: List<Edge> = [(0, 1), (2, 3), (4, 5)]
+
 // In each of these, some graphs allow more long swaps than others.
-test "long swaps favor no graph" {
-  graphs = each(
-    rewired_graphs(:undirected(6), [(0, 1), (2, 3), (4, 5)], [(0, 2), (0, 3), (1, 4)]),
-    rewired_graphs(:directed(4), [(0, 1), (1, 2), (2, 3), (3, 0)], [(0, 2)]),
-    rewired_graphs(:two_sided(3, 4), [(0, 0), (0, 1), (1, 2), (2, 3)], [(1, 0), (2, 1)]),
-    kept_connected(
-      rewired_graphs(:undirected(6), [(0, 1), (2, 3), (4, 5)], [(0, 2), (0, 3), (1, 4)])
-    ),
-    kept_connected(rewired_graphs(:undirected(6), [(0, 1), (2, 3), (4, 5)], [(1, 2), (3, 4)])),
+test "long swaps favor no graph, past frozen edges or forbidden pairs" {
+  (shape, movable, fixed) = each<(Shape, List<Edge>, List<Edge>)>(
+    (:undirected(6), matching, [(0, 2), (0, 3), (1, 4)]),
+    (:directed(4), diagonal(4, 1), [(0, 2)]),
+    (:two_sided(3, 4), [(0, 0), (0, 1), (1, 2), (2, 3)], [(1, 0), (2, 1)]),
   )
 
+  graphs = rewired_past(shape, movable, fixed, is_frozen: each(true, false))
   expect graphs.size > 2
   expect_no_bias(graphs)
 }
 
-test "a long swap turns undirected edges round" {
-  // Only the ring 0-1-2-3-4-5-0 is free, and a graph has every second edge of it.
-  frozen = model.possible_edges(:undirected(6)).filter(((a, b)) => b - a != 1 and b - a != 5)
-  graphs = rewired_graphs(:undirected(6), [(0, 1), (2, 3), (4, 5)], frozen)
-  expect graphs.size == 2
-  expect_no_bias(graphs)
-}
-
-test "a long swap gets past a single frozen edge in a directed graph" {
-  graphs = rewired_graphs(:directed(4), [(0, 1), (1, 2), (2, 3)], [(0, 3)])
-  expect graphs.size == 2
-  expect_no_bias(graphs)
-}
-
-test "forbidden pairs favor no graph, alone or with the other conditions" {
-  matching: List<Edge> = [(0, 1), (2, 3), (4, 5)]
-  graphs = each(
-    avoiding(rewired_graphs(:undirected(6), matching), [(0, 2), (0, 3), (1, 4)]),
-    avoiding(rewired_graphs(:directed(4), diagonal(4, 1)), [(0, 2)]),
-    avoiding(rewired_graphs(:two_sided(3, 4), [(0, 0), (0, 1), (1, 2), (2, 3)]), [(1, 0), (2, 1)]),
-    avoiding(kept_connected(rewired_graphs(:undirected(6), matching, [(1, 2), (3, 4)])), [(0, 3)]),
+test "long swaps favor no connected graph" {
+  (frozen, forbidden) = each<(List<Edge>, List<Edge>)>(
+    ([(0, 2), (0, 3), (1, 4)], []),
+    ([(1, 2), (3, 4)], []),
+    ([(1, 2), (3, 4)], [(0, 3)]),
   )
 
+  graphs = avoiding(kept_connected(rewired_graphs(:undirected(6), matching, frozen)), forbidden)
   expect graphs.size > 2
   expect_no_bias(graphs)
 }
 
-test "a long swap gets past forbidden pairs that block every short one" {
+test "a long swap gets past frozen edges or forbidden pairs that block every short one" {
+  // Only the ring 0-1-2-3-4-5-0 is left free, and a graph has every second edge of it. So the swap
+  // has to turn some undirected edges round.
   off_ring = model.possible_edges(:undirected(6)).filter(((a, b)) => b - a != 1 and b - a != 5)
-  graphs = each(
-    avoiding(rewired_graphs(:undirected(6), [(0, 1), (2, 3), (4, 5)]), off_ring),
-    avoiding(rewired_graphs(:directed(4), [(0, 1), (1, 2), (2, 3)]), [(0, 3)]),
-    avoiding(rewired_graphs(:two_sided(4, 4), diagonal(4, 0)), diagonal(4, 2) + diagonal(4, 3)),
+  (shape, movable, fixed) = each<(Shape, List<Edge>, List<Edge>)>(
+    (:undirected(6), matching, off_ring),
+    (:directed(4), [(0, 1), (1, 2), (2, 3)], [(0, 3)]),
+    (:two_sided(4, 4), diagonal(4, 0), diagonal(4, 2) + diagonal(4, 3)),
   )
 
+  graphs = rewired_past(shape, movable, fixed, is_frozen: each(true, false))
   expect graphs.size == 2
   expect_no_bias(graphs)
 }
@@ -130,9 +126,10 @@ fn expect_one_swap(edit graph: Graph, numbers: [Int]) {
   expect made == 1 and left.is_empty()
 }
 
-// The graph has no other way to change than to move every edge.
-test "a long swap can move any number of edges" {
+// The graph has no other way to change than to move every edge of `before` at once.
+test "a long swap can move any number of edges, past frozen edges or forbidden pairs" {
   count = each(3..=40)
+  is_frozen = each(true, false)
   (shape, is_kept_connected) = each(
     (Shape.two_sided(count, count), false),
     (Shape.directed(2 * count), false),
@@ -143,35 +140,27 @@ test "a long swap can move any number of edges" {
   offset = if shape is :two_sided(_, _) { 0 } else { count }
   before = diagonal(count, 0).map(((a, b)) => (a, b + offset))
   after = diagonal(count, 1).map(((a, b)) => (a, b + offset))
-  frozen = model.possible_edges(shape).filter(edge => not before.has(edge) and not after.has(edge))
 
-  // Freezing the last edge first leaves the movable ones in the order that they were given.
-  var graph = with_frozen(Graph.from_edges(shape, before + frozen), frozen.reversed())
+  // With no frozen edges to connect the graph, a path through its first half does.
+  has_path = is_kept_connected and not is_frozen
+  path = List.filled_by(if has_path { count - 1 } else { 0 }, n => (n, n + 1))
+  free = before + after + path
+  fixed = model.possible_edges(shape).filter(pair => not free.has(pair))
+  staying = if is_frozen { fixed } else { path }
+  var graph = with_fixed(Graph.from_edges(shape, before + staying), fixed)
   if is_kept_connected { graph.keep_connected() }
 
-  expect_one_swap(edit graph, move_every_edge(shape, count))
-  expect graph.edges() == (after + frozen).sorted()
+  expect_one_swap(edit graph, numbers_to_rotate(shape, count, has_more_edges: has_path))
+  expect graph.edges() == (after + staying).sorted()
 }
 
-test "a long swap can move any number of edges past forbidden pairs" {
-  count = each(3..=40)
-  shape = each(Shape.two_sided(count, count), :directed(2 * count), :undirected(2 * count))
-  offset = if shape is :two_sided(_, _) { 0 } else { count }
-  before = diagonal(count, 0).map(((a, b)) => (a, b + offset))
-  after = diagonal(count, 1).map(((a, b)) => (a, b + offset))
-  others = model.possible_edges(shape).filter(pair => not before.has(pair) and not after.has(pair))
-
-  var graph = with_forbidden(Graph.from_edges(shape, before), others)
-  expect_one_swap(edit graph, move_every_edge(shape, count))
-  expect graph.edges() == after
-}
-
-// The numbers that give each of the `count` movable edges the second end of the next.
-fn move_every_edge(shape: Shape, count: Int) -> List<Int> {
-  choose_longest = List.filled(count - 2, 0)
+// The numbers that give each of the first `count` movable edges the second end of the next.
+fn numbers_to_rotate(shape: Shape, count: Int, has_more_edges: Bool) -> List<Int> {
+  // Zeros choose a long swap and lengthen it, until there's a 1 or it has every movable edge.
+  choose_length = List.filled(count - 2, 0) + List.filled(Int(has_more_edges), 1)
   pick_each_edge = List.filled_by(count, n => n).flat_map(n => numbers_to_pick(shape, n))
   trade_with_previous = List.filled_by(count - 1, n => n)
-  choose_longest + pick_each_edge + trade_with_previous
+  choose_length + pick_each_edge + trade_with_previous
 }
 
 // The numbers that pick the movable edge at this position, with its ends as they're listed.

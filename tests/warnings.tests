@@ -2,7 +2,7 @@
 
 import degrees { Comparison, Graph, Statistic, Warning }
 import random
-import ./graph_helpers { count_triangles, diagonal, friends, with_forbidden, with_frozen }
+import ./graph_helpers { count_triangles, diagonal, friends, with_fixed }
 import ./model
 import ./report_helpers { p_values, report_of, report_with_warnings }
 
@@ -15,12 +15,9 @@ fn small_groups(is_frozen: Bool) -> Graph {
     .filter(((a, b)) => { min(a, b) < 30 and (a / 3 != b / 3 or b % 3 == (a + 2) % 3) })
 
   large = [0, 1, 2].flat_map(shift => diagonal(300, shift)).map(((a, b)) => (a + 30, b + 30))
-  edges = diagonal(30, 0) + large
-  if is_frozen {
-    with_frozen(Graph.from_edges(:two_sided(330, 330), edges + fixed), fixed)
-  } else {
-    with_forbidden(Graph.from_edges(:two_sided(330, 330), edges), fixed)
-  }
+  var edges = diagonal(30, 0) + large
+  if is_frozen { edges.extend(fixed) }
+  with_fixed(Graph.from_edges(:two_sided(330, 330), edges), fixed)
 }
 
 test "a statistic that the shuffles were too short to change is warned of" {
