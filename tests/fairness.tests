@@ -2,7 +2,9 @@
 
 import degrees { Degrees, Edge, Graph, Shape, build }
 import random
-import ./graph_helpers { diagonal, edge_lists_with_degrees_of, with_forbidden, with_frozen }
+import ./graph_helpers {
+  diagonal, edge_lists_with_degrees_of, with_fixed, with_forbidden, with_frozen,
+}
 import ./model
 
 // Shuffles many copies of `start`, and applies a chi-squared test to the results.
@@ -34,6 +36,11 @@ fn expect_to_reach(take graph: Graph, expected: [List<Edge>]) {
   expect seen.keys().sorted() == expected.sorted()
 }
 
+// Those of the graphs that link the same ones of these pairs as `edges` does.
+fn agreeing_on(pairs: [Edge], edges: [Edge], graphs: [List<Edge>]) -> List<List<Edge>> {
+  graphs.filter(other => pairs.all(pair => other.has(pair) == edges.has(pair)))
+}
+
 test "each graph with the degrees comes up equally often" {
   start = build(
     each(
@@ -60,11 +67,12 @@ test "a shuffle can reach every small graph with the same degrees" {
   }
 }
 
-test "a shuffle gets past frozen edges that block every swap of two" {
-  frozen = diagonal(3, 0)
+test "a shuffle gets past frozen edges or forbidden pairs that block every swap of two" {
+  fixed = diagonal(3, 0)
+  frozen = each(fixed, [])
   one = (frozen + diagonal(3, 1)).sorted()
   other = (frozen + diagonal(3, 2)).sorted()
-  expect_fair(with_frozen(Graph.from_edges(:two_sided(3, 3), one), frozen), 500, [one, other])
+  expect_fair(with_fixed(Graph.from_edges(:two_sided(3, 3), one), fixed), 500, [one, other])
 }
 
 test "a shuffle gets past frozen edges that block every swap of two or three" {
@@ -91,16 +99,19 @@ test "each graph with the frozen edges comes up equally often" {
   )
 }
 
-test "a shuffle can reach every small graph with the same frozen edges" (seed: Int) {
-  var rng = random.new(seed)
-  for shape in [Shape.undirected(5), :directed(4), :two_sided(3, 4)] {
-    edges = model.possible_edges(shape).filter(_ => rng.chance(0.6))
-    frozen = edges.filter(_ => rng.chance(0.4))
-    graph = with_frozen(Graph.from_edges(shape, edges), frozen)
-    expect_to_reach(
-      graph,
-      edge_lists_with_degrees_of(graph).filter(other => frozen.all(edge => other.has(edge))),
-    )
+test "a shuffle can reach every small graph, past frozen edges and forbidden pairs" (seed: Int) {
+  for (density, frozen_share, forbidden_share) in [(0.6, 0.4, 0.0), (0.4, 0.1, 0.4)] {
+    var rng = random.new(seed)
+    for shape in [Shape.undirected(5), :directed(4), :two_sided(3, 4)] {
+      possible = model.possible_edges(shape)
+      edges = possible.filter(_ => rng.chance(density))
+      fixed = possible.filter(pair => {
+        rng.chance(if edges.has(pair) { frozen_share } else { forbidden_share })
+      })
+
+      graph = with_fixed(Graph.from_edges(shape, edges), fixed)
+      expect_to_reach(graph, agreeing_on(fixed, edges, edge_lists_with_degrees_of(graph)))
+    }
   }
 }
 
@@ -117,24 +128,18 @@ test "each connected graph comes up equally often" {
   )
 }
 
-test "a shuffle can reach every small connected graph with the same frozen edges" {
+test "a shuffle can reach every small connected graph, past frozen edges or forbidden pairs" {
   var rng = random.new(1)
-  share = each(0.0, 0.4)
+  (is_frozen, share) = each((true, 0.0), (true, 0.4), (false, 0.3))
+  possible = model.possible_edges(:undirected(6))
   connected = model.all_graphs(:undirected(6))
     .filter(edges => edges.size <= 7 and model.is_connected(6, edges))
   for _, graphs in connected.group_by(edges => model.degrees_of(:undirected(6), edges)) {
-    frozen = graphs[0].filter(_ => rng.chance(share))
-    var graph = with_frozen(Graph.from_edges(:undirected(6), graphs[0]), frozen)
+    fixed = possible.filter(pair => graphs[0].has(pair) == is_frozen and rng.chance(share))
+    var graph = with_fixed(Graph.from_edges(:undirected(6), graphs[0]), fixed)
     graph.keep_connected()
-    expect_to_reach(graph, graphs.filter(other => frozen.all(edge => other.has(edge))))
+    expect_to_reach(graph, agreeing_on(fixed, graphs[0], graphs))
   }
-}
-
-test "a shuffle gets past forbidden pairs that block every swap of two" {
-  one = diagonal(3, 1)
-  other = diagonal(3, 2)
-  start = with_forbidden(Graph.from_edges(:two_sided(3, 3), one), diagonal(3, 0))
-  expect_fair(start, 500, [one, other])
 }
 
 test "a shuffle gets past forbidden pairs in a graph that's kept connected" {
@@ -150,30 +155,4 @@ test "a shuffle gets past forbidden pairs in a graph that's kept connected" {
   }
 
   expect_fair(start, 20_000, [one, other])
-}
-
-test "a shuffle can reach every small graph that avoids the forbidden pairs" (seed: Int) {
-  var rng = random.new(seed)
-  for shape in [Shape.undirected(5), :directed(4), :two_sided(3, 4)] {
-    edges = model.possible_edges(shape).filter(_ => rng.chance(0.4))
-    forbidden = model.possible_edges(shape).filter(pair => not edges.has(pair) and rng.chance(0.4))
-    frozen = edges.filter(_ => rng.chance(0.1))
-    graph = with_forbidden(with_frozen(Graph.from_edges(shape, edges), frozen), forbidden)
-    expect_to_reach(graph, edge_lists_with_degrees_of(graph).filter(other => {
-      frozen.all(edge => other.has(edge)) and not forbidden.any(pair => other.has(pair))
-    }))
-  }
-}
-
-test "a shuffle can reach every small connected graph that avoids the forbidden pairs" {
-  var rng = random.new(1)
-  possible = model.possible_edges(:undirected(6))
-  connected = model.all_graphs(:undirected(6))
-    .filter(edges => edges.size <= 7 and model.is_connected(6, edges))
-  for _, graphs in connected.group_by(edges => model.degrees_of(:undirected(6), edges)) {
-    forbidden = possible.filter(pair => not graphs[0].has(pair) and rng.chance(0.3))
-    var graph = with_forbidden(Graph.from_edges(:undirected(6), graphs[0]), forbidden)
-    graph.keep_connected()
-    expect_to_reach(graph, graphs.filter(other => not forbidden.any(pair => other.has(pair))))
-  }
 }

@@ -125,20 +125,17 @@ test "a shuffle tries no rejected swap again, in a large graph of any kind" {
   expect numbers_asked_for(Graph.from_edges(:two_sided(nodes, nodes), edges), 1_000) == 2_000
 }
 
-test "a shuffle tries no rejected swap again, short or long, while an edge is frozen" {
-  edges = List.filled_by(each(30, 300), n => (0, n + 1))
-  var graph = with_frozen(Graph.from_edges(:directed(edges.size + 1), edges), edges[..1])
+test "a shuffle tries no rejected swap again, short or long, with a frozen edge or forbidden pair" {
+  count = each(30, 300)
+  spokes = List.filled_by(count, n => (0, n + 1))
+  var graph = each(
+    with_frozen(Graph.from_edges(:directed(count + 1), spokes), spokes[..1]),
+    with_forbidden(Graph.from_edges(:two_sided(count, count), diagonal(count, 0)), [(5, 6)]),
+  )
 
   // These choose a short swap and its two edges, or a long swap, its length, its three edges and
-  // how to deal their ends.
-  var left: List<Int> = each([1, 5, 6].reversed(), [0, 1, 5, 6, 7, 0, 1].reversed())
-  expect graph.shuffle(1, _ => left.pop() else fail OutOfNumbers {}) == 0
-  expect left.is_empty()
-}
-
-test "a shuffle tries no swap again that a forbidden pair stopped, short or long" {
-  edges = diagonal(each(30, 300), 0)
-  var graph = with_forbidden(Graph.from_edges(:two_sided(edges.size, edges.size), edges), [(5, 6)])
+  // how to deal their ends. Either would repeat an edge of the first graph, or link the second's
+  // forbidden pair.
   var left: List<Int> = each([1, 5, 6].reversed(), [0, 1, 5, 6, 7, 0, 1].reversed())
   expect graph.shuffle(1, _ => left.pop() else fail OutOfNumbers {}) == 0
   expect left.is_empty()
