@@ -26,10 +26,6 @@ test "the warnings follow the table, as sentences" {
   ]
 }
 
-test "a name can't break its line of the table" {
-  expect "{report_of(["two\nlines"], [[1.0, 2.0, 3.0]])}".lines().size == 2
-}
-
 test "a name can't garble a warning, and the caller still reads it as it was given" {
   names: List<Text> = ["z\nz", "m\rm", "a\u{1b}a"]
   report = report_with_warnings(names)

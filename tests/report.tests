@@ -1,16 +1,12 @@
-// Tests a report's means, deviations, correlations and warnings, and whole comparisons.
+// Tests a report's means, deviations and correlations, and whole comparisons.
 
-import degrees { Graph, Statistic, Warning }
+import degrees { Graph, Statistic }
 import random
-import ./graph_helpers { count_triangles, friends, star }
-import ./report_helpers { p_values, report_of, statistic_of }
+import ./graph_helpers { count_triangles, friends }
+import ./report_helpers { has_no_spread, p_values, report_of, statistic_of }
 
 fn is_near(value: F64?, expected: F64, tolerance: F64) -> Bool {
   value is some(number) and number.is_near(expected, tolerance)
-}
-
-fn has_no_spread(statistic: Statistic) -> Bool {
-  statistic.deviation == 0.0 and statistic.z_score is none and statistic.correlation is none
 }
 
 test "the mean, deviation, z-score and correlation are of the samples alone" {
@@ -78,32 +74,6 @@ test "samples that all tie have no deviation, z-score or correlation" {
   expect statistic_of(1.0, [1.0, 1.0 + 0.9e-12, 1.0 - 0.9e-12]).deviation > 0.0
 }
 
-// An observed value, and samples of 1 and -1 in an even number of runs, whose mean is 0. Their
-// correlation is (samples + 1 - 2 * runs) / samples.
-fn in_runs(samples: Int, runs: Int) -> List<F64> {
-  singles = List.filled_by(runs - 2, at => if at % 2 == 0 { 1.0 } else { -1.0 })
-  rest = (samples - singles.size) / 2
-  [0.0] + singles + List.filled(rest, 1.0) + List.filled(rest, -1.0)
-}
-
-test "a correlation is warned of only if it's above both 0.1 and 3/√N" {
-  // The limits are 0.3, 0.1 and 0.75.
-  (samples, runs_above, runs_below) = each((100, 34, 36), (10_000, 4_500, 4_502), (16, 2, 4))
-  above = in_runs(samples, runs_above)
-  report = report_of(
-    ["z", "below", "a", "alternating"],
-    [above, in_runs(samples, runs_below), above, in_runs(samples, samples)],
-  )
-
-  expect report.warnings == [:correlated("z"), :correlated("a")]
-}
-
-test "a correlation that's just at the limit isn't warned of" {
-  // For 36 samples the limit is 0.5.
-  report = report_of(["x"], [[0.0, 1.0, 1.0] + List.filled(32, 0.0) + [-1.0, -1.0]])
-  expect report.statistics[0].correlation == 0.5 and report.warnings.is_empty()
-}
-
 test "the friends have more triangles than chance gives" {
   var rng = random.new(2027)
   report =
@@ -112,45 +82,6 @@ test "the friends have more triangles than chance gives" {
   expect triangles.observed == 12.0 and 3.2 < triangles.mean < 3.8
   expect triangles.z_score is some(z) and 5.0 < z < 6.5
   expect p_values(triangles) == [0.001, 1.0, 0.002, 0.002] and report.warnings.is_empty()
-}
-
-test "shuffles of one attempt are too short for the friends" {
-  var rng = random.new(2027)
-  report =
-    friends().compare(999, 1, n => rng.below(n), ["triangles"], graph => [count_triangles(graph)])
-  expect report.statistics[0].correlation is some(correlation) and correlation > 0.8
-  expect report.warnings == [:correlated("triangles")]
-}
-
-test "a star is the only graph with its degrees, so no swap is made" {
-  var rng = random.new(1)
-  report = star(30).compare(9, 10, n => rng.below(n), ["edges"], graph => [F64(graph.edge_count())])
-  expect report.swaps_made == 0 and report.swaps_attempted == 90 and report.warnings == [:no_swaps]
-  edges = report.statistics[0]
-  expect edges.mean == 30.0 and p_values(edges) == [1.0; 4] and has_no_spread(edges)
-}
-
-test "the warning of no swaps comes first, and one swap is enough to lift it" {
-  // After the place, these pick one edge twice, apart from a first attempt that may pick both.
-  second_edge = each(0, 1)
-  var asked = 0, calls = 0.0
-  graph = Graph.from_edges(:two_sided(2, 2), [(0, 0), (1, 1)])
-  report = graph.compare(
-    99,
-    1,
-    _ => {
-      asked += 1
-      if asked == 3 { second_edge } else { 0 }
-    },
-    ["calls"],
-    _ => {
-      calls += 1.0
-      [calls]
-    },
-  )
-
-  expect report.swaps_made == second_edge
-  expect report.warnings == [Warning.no_swaps, :correlated("calls")][second_edge..]
 }
 
 test "a directed or two-sided graph that has one other form keeps an edge half the time" {

@@ -39,3 +39,7 @@ pub fn statistic_of(observed: F64, sampled: [F64]) -> Statistic {
 pub fn p_values(statistic: Statistic) -> [F64; 4] {
   [statistic.upper_p, statistic.lower_p, statistic.two_sided_p, statistic.corrected_p]
 }
+
+pub fn has_no_spread(statistic: Statistic) -> Bool {
+  statistic.deviation == 0.0 and statistic.z_score is none and statistic.correlation is none
+}

@@ -1,12 +1,73 @@
-// Tests that a report warns of a statistic whose numbers could mislead.
+// Tests that a report warns when its numbers could mislead, and the order of its warnings.
 
 import degrees { Comparison, Graph, Statistic, Warning }
 import random
-import ./graph_helpers { count_triangles, diagonal, friends, with_fixed }
+import ./graph_helpers { count_triangles, diagonal, friends, star, with_fixed }
 import ./model
-import ./report_helpers { p_values, report_of, report_with_warnings }
+import ./report_helpers { has_no_spread, p_values, report_of, report_with_warnings }
 
 fn sentences(report: Comparison) -> List<Text> { report.warnings.map(warning => "{warning}") }
+
+test "a star is the only graph with its degrees, so no swap is made" {
+  var rng = random.new(1)
+  report = star(30).compare(9, 10, n => rng.below(n), ["edges"], graph => [F64(graph.edge_count())])
+  expect report.swaps_made == 0 and report.swaps_attempted == 90 and report.warnings == [:no_swaps]
+  edges = report.statistics[0]
+  expect edges.mean == 30.0 and p_values(edges) == [1.0; 4] and has_no_spread(edges)
+}
+
+test "one swap is enough to lift the warning of no swaps" {
+  // After the place, these pick one edge twice, apart from a first attempt that may pick both.
+  (second_edge, warning) = each((0, Warning.no_swaps), (1, Warning.never_changed("one")))
+  var asked = 0
+  graph = Graph.from_edges(:two_sided(2, 2), [(0, 0), (1, 1)])
+  report = graph.compare(
+    99,
+    1,
+    _ => {
+      asked += 1
+      if asked == 3 { second_edge } else { 0 }
+    },
+    ["one"],
+    _ => [1.0],
+  )
+
+  expect report.swaps_made == second_edge and report.warnings == [warning]
+}
+
+test "shuffles of one attempt are too short for the friends" {
+  var rng = random.new(2027)
+  report =
+    friends().compare(999, 1, n => rng.below(n), ["triangles"], graph => [count_triangles(graph)])
+  expect report.statistics[0].correlation is some(correlation) and correlation > 0.8
+  expect report.warnings == [:correlated("triangles")]
+}
+
+// An observed value, and samples of 1 and -1 in an even number of runs, whose mean is 0. Their
+// correlation is (samples + 1 - 2 * runs) / samples.
+fn in_runs(samples: Int, runs: Int) -> List<F64> {
+  singles = List.filled_by(runs - 2, at => if at % 2 == 0 { 1.0 } else { -1.0 })
+  rest = (samples - singles.size) / 2
+  [0.0] + singles + List.filled(rest, 1.0) + List.filled(rest, -1.0)
+}
+
+test "a correlation is warned of only if it's above both 0.1 and 3/√N" {
+  // The limits are 0.3, 0.1 and 0.75.
+  (samples, runs_above, runs_below) = each((100, 34, 36), (10_000, 4_500, 4_502), (16, 2, 4))
+  above = in_runs(samples, runs_above)
+  report = report_of(
+    ["z", "below", "a", "alternating"],
+    [above, in_runs(samples, runs_below), above, in_runs(samples, samples)],
+  )
+
+  expect report.warnings == [:correlated("z"), :correlated("a")]
+}
+
+test "a correlation that's just at the limit isn't warned of" {
+  // For 36 samples the limit is 0.5.
+  report = report_of(["x"], [[0.0, 1.0, 1.0] + List.filled(32, 0.0) + [-1.0, -1.0]])
+  expect report.statistics[0].correlation == 0.5 and report.warnings.is_empty()
+}
 
 // Each side has ten groups of three nodes, and then one of 300. A small group has just two forms,
 // since its other pairs are forbidden or frozen, and only a swap of three edges changes it.
