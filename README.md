@@ -1,8 +1,51 @@
 # degrees
 
-A Stet package that builds a graph in which each node has a requested number of links (its degree), explains impossible requests, and shuffles graphs without changing any degree. One call compares a network with random ones that have the same degrees, and says whether a pattern in it is surprising.
+This Stet package tells you whether a pattern in your network is surprising. It compares the network with shuffled ones in which every node has the same number of links, which is called its degree. It also builds a graph from a list of degrees, or explains why no graph has them. A graph can be undirected, directed or two-sided.
 
-Add it to your project with `stet add PATH/TO/THIS/FOLDER lab/degrees`, and then:
+## Comparing your network with shuffled ones
+
+Add the package to your project with `stet add PATH/TO/THIS/FOLDER lab/degrees`. If you have no project yet, `stet new FOLDER tool empty` makes one. Put this in src/main.stet, and run it with `stet run src/main.stet`.
+
+```stet
+import lab/degrees { Graph }
+import random
+
+fn main() {
+  // People 0 to 4 are in one club, and 5 to 9 in another. Do they favor their own club?
+  friendships = [
+    (0, 1), (0, 2), (0, 3), (1, 2), (1, 4), (2, 3), (2, 4), (3, 4), (4, 5),
+    (5, 6), (5, 7), (6, 7), (6, 8), (7, 8), (7, 9), (8, 9), (9, 0),
+  ]
+
+  network = Graph.from_edges(:undirected(10), friendships)
+
+  // Measure the network and 999 shuffled ones. Each shuffle tries 100 swaps for every edge.
+  var rng = random.new(42)
+  attempts = 100 * network.edge_count()
+  report = network.compare(999, attempts, n => rng.below(n), ["same club"], graph => {
+    [F64(graph.edges().count(((a, b)) => a / 5 == b / 5))]
+  })
+
+  Console.print("{report}")
+}
+```
+
+It prints:
+
+```text
+statistic  observed   mean  deviation  z-score  upper p  lower p  two-sided p  corrected p  correlation
+same club        15  7.621       1.77    4.169    0.001        1        0.002        0.002      0.02521
+```
+
+The answer is yes. Here is how to read it:
+- The network has 15 friendships within a club (`observed`). The shuffled ones, or samples, have 7.6 on average, give or take 1.8 (`mean` and `deviation`). So it's 4.2 deviations above them (`z-score`).
+- `upper p` is the share of all 1,000 networks, counting yours, that have 15 or more. A small one means that your value is surprisingly high, and 0.001 is the least that 999 samples can give. `lower p` does the same for a low value.
+- Use `two-sided p` if you didn't choose a direction beforehand, and `corrected p` if you measure several statistics.
+- A `correlation` near 0 is a sign that the shuffles were long enough. Read any warnings below the table before you trust it. Here there are none.
+
+demo/main.stet is a longer example, which counts triangles while it keeps a network connected and one edge in place.
+
+## Building, shuffling and explaining a refusal
 
 ```stet
 import lab/degrees { Graph }
@@ -23,13 +66,7 @@ fn main() {
   swaps = ring.shuffle(100 * ring.edge_count(), n => rng.below(n))
   Console.print("{ring.edges()} after {swaps} swaps")
 
-  // Ask whether nodes 0 to 2 have surprisingly many links among themselves, by 999 samples.
-  report = ring.compare(999, 100 * ring.edge_count(), n => rng.below(n), ["inner links"], graph => {
-    [F64(graph.edges().count(((a, b)) => a < 3 and b < 3))]
-  })
-
-  Console.print("{report}")
-
+  // Ask why no graph has these degrees.
   if degrees.check(:undirected([3, 3, 1, 1])) is some(why) { Console.print("{why}") }
 }
 ```
@@ -39,12 +76,8 @@ It prints:
 ```text
 [(0, 2), (0, 3), (0, 4), (1, 2), (1, 3)]
 [(0, 1), (0, 2), (1, 3), (2, 4), (3, 4)] after 74 swaps
-statistic    observed    mean  deviation  z-score  upper p  lower p  two-sided p  corrected p  correlation
-inner links         2  1.6577     0.4747   0.7211    0.658        1            1            1    -0.003806
 the Erdős–Gallai inequality fails at k = 2: nodes 0, 1 need a total degree of 6, but can have at most 4
 ```
-
-demo/main.stet asks whether a network has more triangles than chance would give.
 
 ## The calls
 
@@ -86,7 +119,7 @@ A pair is written as an edge is. An undirected one is the same either way round,
 
 An attempt looks its new edges up in a hash set, so it doesn't go through the forbidden pairs. Forbidding a million pairs and then making a million attempts takes about a second.
 
-## Comparing a graph with shuffled ones
+## How a comparison works, and what it reports
 
 `compare` uses Besag and Clifford's serial test. Your graph and the N samples form one chain, in which neighbors are one shuffle of `attempts` apart, and your graph is equally likely to stand at any of the N + 1 places. So if it's a fair draw from the graphs that meet its conditions, a p-value is x or less with a chance of at most x, however short the shuffles. That needs a measure that depends only on the graph, and statistics and a seed that you chose before seeing the report. Short shuffles can still hide a real pattern, and bias the mean, deviation and z-score.
 
