@@ -169,46 +169,35 @@ On one core, a graph of two million edges takes under half a second to build, or
 
 ## What's proved and what's tested
 
-Proved, for calls that return:
-- Every graph's edges give each node exactly the degree in `degrees`, and no swap or shuffle changes those, whatever random numbers it's given.
-- No graph has a self-loop, a repeated edge or an edge to an unknown node.
-- `from_edges` refuses a graph that's over the limit on nodes, whatever its edges, with the right count, and before it begins to make the graph.
-- Within that limit, it accepts exactly the lists that have no self-loop, repeated edge or unknown node, and its graph has just the edges given. Otherwise it names an edge that has the fault.
-- A list of degrees is refused only if no graph fits it, or for the two `_connected` calls, no connected graph. The list really breaks the rule that its `Violation` names, and the numbers in it are right.
-- A list of degrees is accepted only if it meets the textbook conditions for a graph to exist: its sizes, ranges and parity or sums are right, and its inequality holds for every group of highest-degree nodes. For the two `_connected` calls, it also has enough edges and no isolated node.
-- `build` and `build_connected` fail exactly when `check` and `check_connected` give a `Violation`, and with the same one.
-- A frozen edge stays in the graph through every swap and shuffle.
-- A forbidden pair is never an edge, and it stays forbidden until it's allowed. A graph from `from_edges`, `build` or `build_connected` has none.
-- `forbid` accepts exactly the pairs that could be edges and aren't. Otherwise it gives a true reason, and changes nothing. It and `allow` affect just the pair named, and change no edge.
-- `keep_connected` accepts exactly the undirected graphs that are connected. Once it has accepted a graph, or `build_connected` has built one, that graph stays connected through every swap and shuffle. Connected means that its nodes can't be split into two groups with no edge between them.
-- A rejected swap changes no edge. One that's made changes just the two edges named.
-- A swap is made exactly when it names two different edges that are there and not frozen, its new edges aren't self-loops, forbidden or there already, and it wouldn't disconnect a graph that's kept connected. Otherwise its `Rejection` gives a true reason, and any edge that it names has that fault.
-- Every graph that a comparison measures has your graph's shape, degrees and frozen edges, has its forbidden pairs still forbidden and unlinked, and is connected if yours is kept so. A comparison that succeeds has called the measure exactly N + 1 times.
-- A comparison with fewer than two samples, no names or a repeated name is refused before anything is measured or drawn. Your measure is blamed for a wrong count, or a number that isn't finite, only if its latest answer had that fault.
-- If all of a statistic's samples in a report tie with its observed value, the report has `:no_swaps` if it counts no swap, and otherwise `:never_changed` with that name. If they don't all tie with it, and no two of its values differ by more than 10⁻⁸, the report has `:maybe_rounding` with that name. Which values tie is only tested.
-- The count behind an upper or lower p-value includes your graph and every sample that's at least as extreme. Counted that way, at most k of a chain's graphs can rank in its top k, and at most k in its bottom k, even with ties. Holm's correction never lowers a count.
+The proofs cover calls that return, and none says that a call does. The small graphs in the tests are all or some of those with up to six nodes (four if directed, three by four if two-sided).
 
-These proofs don't show that a shuffle is fair, or even that it moves an edge. Nor do they show that a report's numbers are right, that Holm's correction is large enough, or that a p-value never overstates surprise. All of that is only tested, as listed below.
+### Graphs
 
-The compiler also checks that a comparison can't change your graph, and that building, shuffling and comparing use no clock, file or random numbers of their own.
+| Rule | What's proved | What's only tested |
+|-|-|-|
+| Degrees and edges | Every graph's edges give each node exactly its degree, which no swap or shuffle changes. No graph has a self-loop, a repeated edge or an edge to an unknown node. | |
+| Your own graph | `from_edges` refuses too many nodes, with the right count, before it begins the graph. Otherwise it gives just your edges, or names one that really is a self-loop, repeated or to an unknown node. | |
+| Refusals | Degrees are refused only if no graph fits them (no connected one, for the `_connected` calls). They break the rule that the `Violation` names, and its numbers are right. Building fails exactly when checking gives a `Violation`, and with the same one. | Which of several broken rules is told, and which nodes are named, are tested on small and random graphs. Wording is tested on examples. |
+| Building | Accepted degrees meet the textbook conditions: sizes, ranges, parity or sums, and the inequality for every group of highest-degree nodes. For the `_connected` calls, they also give enough edges and no isolated node. | Every impossible list is refused, and every other is built without a panic. That's tested on small and random graphs, and by the known counts of undirected lists of up to ten nodes. |
+| Frozen edges | A frozen edge stays through every swap and shuffle. | |
+| Forbidden pairs | A forbidden pair is never an edge, and stays forbidden until it's allowed. A new graph has none. `forbid` accepts exactly the pairs that could be edges and aren't, or else gives a true reason and changes nothing. It and `allow` affect just the pair named, and no edge. | |
+| Staying connected | `keep_connected` accepts exactly the undirected graphs whose nodes can't be split into two groups with no edge between them. Those, and the graphs from `build_connected`, stay so through every swap and shuffle. | |
+| Swaps | A swap is made exactly when it names two different edges that are there and not frozen, its new edges aren't self-loops, forbidden or there already, and it wouldn't disconnect a graph that's kept connected. It changes just those two. A rejected swap changes no edge, and its reason and any edge that it names are right. | |
 
-Checked on every call, with a panic if it's false:
-- A built graph has the degrees that were asked for, and one from `build_connected` is connected.
-- Each of your random numbers is in range.
+### Shuffles and comparisons
 
-No proof says that a call returns. It's a known theorem that a graph exists for every list that meets the textbook conditions, but neither that nor the code that builds the graph is proved here. If either were wrong, `build` would panic, and not give a wrong graph.
+| Rule | What's proved | What's only tested |
+|-|-|-|
+| Fair shuffles | Nothing is, not even that an edge moves. | A shuffle can reach every graph that meets the conditions, and favors none. That's tested on small graphs alone, by sampling and by the exact odds of swaps of up to four edges. One family of graphs of each kind shows that swaps of up to 40 can be made, and graphs of about 1,000 edges show that any edge or triangle can be picked. |
+| Attempts and seeds | | A shuffle makes every attempt, counts those that changed the graph, and passes on a failure of your numbers. It retries no rejected swap, in graphs of up to 3,000 edges. A few seeds give their recorded graphs and reports. |
+| Samples | Every measured graph has your graph's shape and degrees, and keeps its frozen edges and forbidden pairs. It's connected if yours is kept so. A comparison that succeeds calls the measure exactly N + 1 times. | The chain's order is tested against a plain version on random inputs. |
+| P-values and other numbers | Each tail counts your graph and every sample that's at least as extreme. Counted that way, at most k of a chain's graphs rank in its top k, or its bottom k, even with ties. Holm's correction never lowers a count. | A p-value doesn't overstate surprise, by the exact odds of chains of up to five small graphs of each kind, and on 4,000 random graphs of 40 nodes. A report's numbers, including Holm's, match plain versions on random inputs. Ties and extreme values are tested on examples. |
+| Warnings | If every sample ties with the observed value, the report has `:no_swaps` if it counts no swap, and otherwise that statistic's `:never_changed`. If some don't tie, and no two values differ by more than 10⁻⁸, it has its `:maybe_rounding`. | Which values tie, just which warnings there are, and their order are tested against a plain version on random inputs. |
+| Failed comparisons | Fewer than two samples, no names or a repeated name is refused before anything is measured or drawn. Your measure is blamed only for a fault that its latest answer had. | The rest is tested on examples. |
+| Printing | | The table is tested on examples. Random names break no line, and print the same way in the table, the warnings and the failures. |
 
-Only tested, against a list of all graphs of up to six nodes (four if directed, three by four if two-sided), or a part of that list, and on larger random graphs:
-- Every impossible list is refused, and every other list is built without a panic. For undirected graphs of up to ten nodes, the number of lists that are built is also checked against the known counts.
-- Which rule a list is told when it breaks several, and which nodes a `Shortfall` names. The wording of the messages is tested on examples.
-- A shuffle can reach every graph that meets the conditions, and favors none. That's tested on small graphs alone, by sampling and by working out an attempt's exact odds from every possible run of random numbers. The exact odds cover swaps of up to four edges. That longer ones can be made, of up to 40 edges, is tested on one family of graphs of each kind, and that any edge or triangle can be picked, on graphs of about 1,000 edges.
-- A shuffle makes every attempt, counts the ones that changed the graph, and passes on a failure of your random numbers.
-- A shuffle doesn't try a rejected swap again, in graphs of up to 3,000 edges.
-- While no pair is forbidden, a seed gives the graphs and reports that it gave before pairs could be. That's tested on a few recorded runs.
+Three rules are checked on every call, with a panic if one is false: a built graph has the degrees that you asked for, one from `build_connected` is connected, and each of your random numbers is in range. Neither the code that builds a graph, nor the known theorem that the textbook conditions are enough for one, is proved here. If either were wrong, `build` would panic, and not give a wrong graph.
 
-Only tested, for comparisons:
-- A p-value doesn't overstate surprise. That's tested by the exact odds of chains of up to five small graphs, of each kind, and on 4,000 random graphs of 40 nodes.
-- The chain's order, the report's numbers, and just which warnings it has and in what order, against plain versions on random inputs. Ties, very large and small values, the table and the failures are tested on examples.
-- A name can't break a line of a report or a failure, and prints the same way in each. That's tested on random names.
+The compiler checks that a comparison can't change your graph, and that building, shuffling and comparing use no clock, file or random numbers of their own.
 
-test/large.stet builds, shuffles and compares graphs of a million nodes, and one with a million forbidden pairs, and prints the times. It also takes a graph with just the most nodes, and builds one with more, which needs 4 GB. test/readme.sh runs the example above from another project, and proves that project.
+`stet prove --thorough` runs the proofs, and `stet test --thorough --scripts` runs the tests and two scripts. test/readme.sh runs and proves this page's examples from another project. test/large.stet checks and times graphs with a million nodes, a million forbidden pairs, just the most nodes and, from `build`, more than that. It needs 4 GB.
