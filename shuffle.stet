@@ -7,6 +7,7 @@
 part of graph
 
 // While any edge is frozen or any pair is forbidden, one attempt in this many is a long swap.
+// Every other attempt is a short swap, of two edges, or the turn of a directed triangle.
 const long_swap_odds = 4
 
 // Tries `attempts` random swaps, and returns how many of them were made. `below(n)` has to return a

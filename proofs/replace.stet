@@ -39,8 +39,10 @@ proof fn same_links_keep_connected(before: Adjacency, after: Adjacency) {
   claim after.is_connected()
 
   // With no edges replaced, is_connected_after says that `before` is connected in terms of its
-  // links alone, which have no order. Each of the two is connected exactly when that holds.
+  // links alone, which have no order.
   connected_after(before, before, [], [])
+
+  // `after` has the same links, so it's connected too.
   connected_after(before, after, [], [])
 }
 
